@@ -1,0 +1,12 @@
+// Why a program can't be compiled, and how that's shown to its author.
+import scan
+
+// `at` is a byte offset in the source.
+pub data Problem { at: Size, message: Text }
+
+pub fn Problem.describe(self, file_name: Str, source: Str) -> Text {
+  position = scan.position(source, @at)
+  "{file_name}:{position.line}:{position.column}: {@message}"
+}
+
+expect Problem { at: 6, message: "oops" }.describe("a.gen", "ab\né c") == "a.gen:2:3: oops"
