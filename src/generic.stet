@@ -1,0 +1,73 @@
+// A checked program that's still generic.
+//
+// Each definition is a template. Everything in it that can depend on a type parameter is listed in
+// its `uses`, so a concrete copy of it is just that list with the parameters filled in.
+
+pub type DefinitionId = Size  // A position in `Program.definitions`.
+
+// A type such as `Pair[T, Int]`, or a function with its type arguments, such as `swap[T, Int]`.
+pub type Term = parameter(Size) | applied(DefinitionId, arguments: List<Term>)
+
+// A type or a function that a definition needs. A field, a parameter or a variable has a name too.
+pub data Use { at: Size, term: Term, name: Text = "", is_var: Bool = false }
+
+// The first `member_count` uses are a record's fields or a function's parameters. A function's next
+// use is its result, and the rest come from its body.
+pub data Definition {
+  at: Size,
+  name: Text,
+  type_parameters: List<Text>,
+  member_count: Size,
+  uses: List<Use>,
+  form: Form,
+}
+
+pub type Form =
+  | built_in(BuiltIn)
+  | record
+  | function
+  | open_function(cases: Map<DefinitionId, DefinitionId>)  // From a type to its case.
+
+// These are the first definitions of every program, in this order.
+pub table BuiltIn | type_name: Str {
+  unit            | "Unit"
+  bool            | "Bool"
+  int             | "Int"
+  text            | "Text"
+  option          | "Option"
+}
+
+pub data Program { definitions: List<Definition> = [], ids: Map<Text, DefinitionId> = Map() }
+
+pub fn BuiltIn.term(self) -> Term { :applied(Int(self), []) }
+pub fn option_of(item: Term) -> Term { :applied(Int(BuiltIn.option), [item]) }
+
+pub fn Definition.members(self) -> [Use] { @uses[..@member_count] }
+pub fn Definition.result(self) -> read Term { @uses[@member_count].term }
+
+// Returns the term with each parameter replaced, or none if one that it mentions isn't known yet.
+pub fn Term.fill(self, bindings: [Term?]) -> Term? {
+  match self {
+    :parameter(position) => bindings[position]
+    :applied(definition, arguments) => {
+      var filled = List<Term>()
+      for argument in arguments { filled.push(try argument.fill(bindings)) }
+      Term.applied(definition, filled)
+    }
+  }
+}
+
+// Returns `name[a, b]`, or just the name if there are no arguments.
+pub fn with_arguments(name: Str, arguments: [Text]) -> Text {
+  if arguments.is_empty() { name } else { "{name}[{arguments.join(", ")}]" }
+}
+
+pub fn Program.show(self, term: Term, type_parameters: [Text]) -> Text {
+  match term {
+    :parameter(position) => type_parameters[position]
+    :applied(definition, arguments) => with_arguments(
+      @definitions[definition].name,
+      arguments.map(argument => @show(argument, type_parameters)),
+    )
+  }
+}

@@ -1,0 +1,158 @@
+// Turns declarations into definitions, with every name resolved. It doesn't look inside bodies.
+import ./generic { BuiltIn, Definition, DefinitionId, Program, Term, Use }
+import ./problem { Problem }
+import ./syntax { Declaration, Name, TypeName }
+
+pub fn id_of_declaration(position: Size) -> DefinitionId { BuiltIn.all.size + position }
+
+pub fn declare(declarations: [Declaration]) -> Program {
+  var program = Program {}
+  for built_in in BuiltIn.all {
+    program.ids[built_in.type_name] = program.definitions.size
+    program.definitions.push(built_in_definition(built_in))
+  }
+
+  // Every name is known before any is looked up, so the order of declarations doesn't matter.
+  for declaration in declarations { add_name(edit program, declaration) }
+
+  for position, declaration in declarations {
+    id = id_of_declaration(position)
+    program.definitions[id].uses = signature(program, declaration, program.definitions[id])
+  }
+
+  for position, declaration in declarations {
+    if declaration.form is :case_for(target, _) {
+      add_case(edit program, id_of_declaration(position), declaration.name, target)
+    }
+  }
+
+  program
+}
+
+fn built_in_definition(built_in: BuiltIn) -> Definition {
+  plain = Definition {
+    at: 0,
+    name: built_in.type_name,
+    type_parameters: [],
+    member_count: 0,
+    uses: [],
+    form: :built_in(built_in),
+  }
+
+  if built_in is not :option { return plain }
+  Definition { ..plain, type_parameters: ["T"], uses: [Use { at: 0, term: :parameter(0) }] }
+}
+
+fn already_defined(name: Name) -> Problem {
+  Problem { at: name.at, message: "`{name.text}` is already defined" }
+}
+
+fn check_distinct(names: [Name]) {
+  var seen = Set<Text>()
+  for name in names {
+    if seen.has(name.text) { fail already_defined(name) }
+    seen.add(name.text)
+  }
+}
+
+fn add_name(edit program: Program, declaration: Declaration) {
+  name = declaration.name
+  check_distinct(declaration.type_parameters)
+  check_distinct(declaration.members.map(member => member.name))
+  if declaration.form is :open_function and declaration.type_parameters.size != 1 {
+    fail Problem { at: name.at, message: "an open function has exactly one type parameter" }
+  }
+
+  var title = copy name.text
+  if declaration.form is :case_for(target, _) {
+    title.add(" for {target.text}")  // Only its open function leads to a case.
+  } else {
+    is_taken = program.ids.has(title) or syntax.built_in_function(title) is not none
+    if is_taken { fail already_defined(name) }
+    program.ids[title] = program.definitions.size
+  }
+
+  program.definitions.push(Definition {
+    at: name.at,
+    name: title,
+    type_parameters: declaration.type_parameters.map(parameter => parameter.text),
+    member_count: declaration.members.size,
+    uses: [],
+    form: match declaration.form {
+      :record => :record
+      :function(_) | :case_for(_, _) => :function
+      :open_function => :open_function(Map())
+    },
+  })
+}
+
+fn signature(program: Program, declaration: Declaration, definition: Definition) -> List<Use> {
+  var uses = List<Use>()
+  for member in declaration.members {
+    term = resolve(program, member.type_name, definition.type_parameters)
+    uses.push(Use { at: member.type_name.name.at, term, name: member.name.text })
+  }
+
+  if declaration.result is some(written) {
+    uses.push(Use {
+      at: written.name.at,
+      term: resolve(program, written, definition.type_parameters),
+    })
+  } else if declaration.form is not :record {
+    uses.push(Use { at: definition.at, term: BuiltIn.unit.term() })
+  }
+
+  uses
+}
+
+pub fn find(program: Program, name: Name) -> DefinitionId {
+  program.ids.get(name.text)
+    else fail Problem { at: name.at, message: "`{name.text}` isn't defined" }
+}
+
+pub fn check_count(name: Name, noun: Str, wanted: Size, given: Size) {
+  if given == wanted { return }
+  amount = wanted.with_noun(noun, "{noun}s")
+  fail Problem { at: name.at, message: "`{name.text}` takes {amount}, not {given}" }
+}
+
+// Resolves a type that's written where these type parameters are in scope.
+pub fn resolve(program: Program, written: TypeName, type_parameters: [Text]) -> Term {
+  if type_parameters.find(written.name.text) is some(position) {
+    check_count(written.name, "type argument", 0, written.arguments.size)
+    return :parameter(position)
+  }
+
+  id = find(program, written.name)
+  wanted = program.definitions[id].type_parameters.size
+  check_count(written.name, "type argument", wanted, written.arguments.size)
+  :applied(id, written.arguments.map(argument => resolve(program, argument, type_parameters)))
+}
+
+fn add_case(edit program: Program, id: DefinitionId, name: Name, target: Name) {
+  open_id = find(program, name)
+  target_id = find(program, target)
+  if program.definitions[open_id].form is not :open_function(_) {
+    fail Problem { at: name.at, message: "`{name.text}` isn't an open function" }
+  }
+
+  case = program.definitions[id]
+  count = case.type_parameters.size
+  check_count(target, "type parameter", program.definitions[target_id].type_parameters.size, count)
+
+  target_type = Term.applied(target_id, List.filled_by(count, position => Term.parameter(position)))
+  wanted = program.definitions[open_id].uses.map(
+    use => use.term.fill([target_type]) else panic("an open function has one type parameter")
+  )
+
+  if case.uses.map(use => use.term) != wanted {
+    shown = wanted.map(term => program.show(term, case.type_parameters))
+    types = "({shown[..shown.size - 1].join(", ")}) -> {shown[shown.size - 1]}"
+    fail Problem { at: name.at, message: "`{case.name}` must have the types `{types}`" }
+  }
+
+  title = Name { at: name.at, text: case.name }
+  :open_function(cases) = edit program.definitions[open_id].form else panic("tested above")
+  if cases.has(target_id) { fail already_defined(title) }
+  cases[target_id] = id
+}
