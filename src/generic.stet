@@ -2,8 +2,10 @@
 //
 // Each definition is a template. Everything in it that can depend on a type parameter is listed in
 // its `uses`, so a concrete copy of it is just that list with the parameters filled in.
+import ./syntax { Literal, Operator }
 
 pub type DefinitionId = Size  // A position in `Program.definitions`.
+pub type UseId = Size         // A position in `Definition.uses`.
 
 // A type such as `Pair[T, Int]`, or a function with its type arguments, such as `swap[T, Int]`.
 pub type Term = parameter(Size) | applied(DefinitionId, arguments: List<Term>)
@@ -25,8 +27,26 @@ pub data Definition {
 pub type Form =
   | built_in(BuiltIn)
   | record
-  | function
+  | function(body: Code)
   | open_function(cases: Map<DefinitionId, DefinitionId>)  // From a type to its case.
+
+// A function's body. It has no names, types or source positions of its own, so `==` says whether
+// two functions have identical code.
+pub type Code =
+  | literal(Literal)
+  | load(variable: UseId)
+  | call(function: UseId, arguments: List<Code>)
+  | construct(record_type: UseId, fields: List<Code>)
+  | field(record_type: UseId, position: Size, record: Code)
+  | absent(item_type: UseId)
+  | present(item_type: UseId, item: Code)
+  | operate(Operator, operands: List<Code>)
+  | branch(condition: Code, then: Code, otherwise: Code)
+  | unwrap(variable: UseId, option: Code, then: Code, otherwise: Code)
+  | repeat(condition: Code, body: Code)
+  | block(List<Code>)
+  | declare(variable: UseId, value: Code)
+  | assign(variable: UseId, value: Code)
 
 // These are the first definitions of every program, in this order.
 pub table BuiltIn | type_name: Str {
@@ -45,6 +65,12 @@ pub fn option_of(item: Term) -> Term { :applied(Int(BuiltIn.option), [item]) }
 pub fn Definition.members(self) -> [Use] { @uses[..@member_count] }
 pub fn Definition.result(self) -> read Term { @uses[@member_count].term }
 
+// Returns how many names the term has when it's written out.
+pub fn Term.name_count(self) -> Int {
+  :applied(_, arguments) = self else return 1
+  1 + arguments.sum(argument => argument.name_count())
+}
+
 // Returns the term with each parameter replaced, or none if one that it mentions isn't known yet.
 pub fn Term.fill(self, bindings: [Term?]) -> Term? {
   match self {
@@ -55,6 +81,16 @@ pub fn Term.fill(self, bindings: [Term?]) -> Term? {
       Term.applied(definition, filled)
     }
   }
+}
+
+// Returns the term with each parameter replaced by its argument.
+pub fn Term.instance(self, arguments: [Term]) -> Term {
+  @fill(arguments.map(argument => some(argument))) else panic("every parameter is known")
+}
+
+// Returns a term such as `Pair[A, B]`.
+pub fn with_own_parameters(definition: DefinitionId, count: Size) -> Term {
+  :applied(definition, List.filled_by(count, position => Term.parameter(position)))
 }
 
 // Returns `name[a, b]`, or just the name if there are no arguments.

@@ -80,7 +80,7 @@ fn add_name(edit program: Program, declaration: Declaration) {
     uses: [],
     form: match declaration.form {
       :record => :record
-      :function(_) | :case_for(_, _) => :function
+      :function(_) | :case_for(_, _) => :function(:block([]))  // The checker fills this in.
       :open_function => :open_function(Map())
     },
   })
@@ -140,11 +140,8 @@ fn add_case(edit program: Program, id: DefinitionId, name: Name, target: Name) {
   count = case.type_parameters.size
   check_count(target, "type parameter", program.definitions[target_id].type_parameters.size, count)
 
-  target_type = Term.applied(target_id, List.filled_by(count, position => Term.parameter(position)))
-  wanted = program.definitions[open_id].uses.map(
-    use => use.term.fill([target_type]) else panic("an open function has one type parameter")
-  )
-
+  target_type = generic.with_own_parameters(target_id, count)
+  wanted = program.definitions[open_id].uses.map(use => use.term.instance([target_type]))
   if case.uses.map(use => use.term) != wanted {
     shown = wanted.map(term => program.show(term, case.type_parameters))
     types = "({shown[..shown.size - 1].join(", ")}) -> {shown[shown.size - 1]}"

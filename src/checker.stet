@@ -1,0 +1,315 @@
+// Checks the types in each function's body, once for all of its copies, and turns it into Code.
+//
+// Types flow from left to right. An expression is checked against the type that its place needs, if
+// that's known, and type arguments are inferred from that type and then from each argument in turn.
+import ./generic { BuiltIn, Code, Definition, DefinitionId, Program, Term, Use, UseId }
+import ./problem { Problem }
+import ./signatures
+import ./syntax { Declaration, Expression, Name, Operator, TypeName }
+
+// A few lines can double an inferred type again and again, so its size needs a limit even here.
+pub const max_type_names = 1000
+
+type Checker {
+  program: read Program,
+  type_parameters: List<Text>,
+  uses: List<Use>,
+  scope: List<UseId>,  // The variables that are visible, with the newest last.
+}
+
+type Typed { code: Code, term: Term }
+
+pub fn check(declarations: [Declaration]) -> Program {
+  var program = signatures.declare(declarations)
+  for position, declaration in declarations {
+    match declaration.form {
+      :function(body) | :case_for(_, body) => {
+        id = signatures.id_of_declaration(position)
+        checked = with_body(program, program.definitions[id], body)
+        program.definitions[id] = checked
+      }
+      :record | :open_function => {}
+    }
+  }
+
+  program
+}
+
+fn with_body(program: Program, function: Definition, body: Expression) -> Definition {
+  var checker = Checker {
+    program,
+    type_parameters: function.type_parameters,
+    uses: function.uses,
+    scope: List.filled_by(function.member_count, position => UseId(position)),
+  }
+
+  typed = checker.check(body, function.result()) catch TooDeep(_) {
+    fail problem.nested_too_deeply(body.at)
+  }
+
+  Definition { ..function, uses: checker.uses, form: :function(typed.code) }
+}
+
+fn unit(take code: Code) -> Typed { Typed { code, term: BuiltIn.unit.term() } }
+
+fn Checker.show(self, term: Term) -> Text { @program.show(term, @type_parameters) }
+
+fn Checker.resolve(self, written: TypeName) -> Term {
+  signatures.resolve(@program, written, @type_parameters)
+}
+
+fn Checker.mismatch(self, at: Size, wanted: Str, found: Term) -> Problem {
+  Problem { at, message: "expected {wanted}, but this is `{@show(found)}`" }
+}
+
+fn Checker.add_use(edit self, at: Size, term: Term) -> UseId {
+  @uses.push(Use { at, term })
+  @uses.size - 1
+}
+
+fn Checker.add_variable(edit self, name: Name, term: Term, is_var: Bool) -> UseId {
+  id = @uses.size
+  @uses.push(Use { at: name.at, term, name: name.text, is_var })
+  @scope.push(id)
+  id
+}
+
+fn Checker.variable(self, at: Size, name: Str) -> UseId {
+  @scope.last_where(id => @uses[id].name == name)
+    else fail Problem { at, message: "there's no variable called `{name}`" }
+}
+
+fn Checker.check(edit self, expression: Expression, wanted: Term?) -> Typed {
+  max_depth syntax.max_nesting
+
+  typed = @infer(expression, wanted)
+  if typed.term.name_count() > max_type_names {
+    fail Problem { at: expression.at, message: "this has a type of over {max_type_names} names" }
+  }
+
+  if wanted is some(term) and term != typed.term {
+    fail @mismatch(expression.at, "`{@show(term)}`", typed.term)
+  }
+
+  typed
+}
+
+// Here `hint` only fills in what the expression leaves open. `check` compares the answer with it.
+fn Checker.infer(edit self, expression: Expression, hint: Term?) -> Typed {
+  at = expression.at
+  match expression.form {
+    :literal(literal) => Typed { code: :literal(literal), term: type_of(literal).term() }
+    :variable(name) => {
+      id = @variable(at, name)
+      Typed { code: :load(id), term: @uses[id].term }
+    }
+    :call(function, arguments) => @call(function, arguments, hint)
+    :construct(record, fields) => @construct(record, fields, hint)
+    :field(record, name) => @field(record, name)
+    :absent(written) => {
+      known: Term? = if written is some(name) { @resolve(name) } else { item_of(hint) }
+      item = known else fail Problem { at, message: "say which type this is, as in `none[Int]`" }
+      Typed { code: :absent(@add_use(at, item)), term: generic.option_of(item) }
+    }
+    :present(value) => {
+      item = @check(value, item_of(hint))
+      term = generic.option_of(item.term)
+      Typed { code: :present(@add_use(at, item.term), take item.code), term }
+    }
+    :operate(operator, operands) => @operate(operator, operands)
+    :branch(condition, then, otherwise) => {
+      test = @check(condition, BuiltIn.bool.term())
+      yes = @check(then, hint)
+      no = @check(otherwise, yes.term)
+      Typed { code: :branch(take test.code, take yes.code, take no.code), term: no.term }
+    }
+    :unwrap(name, subject, then, otherwise) => {
+      option = @check(subject, none)
+      item = item_of(option.term) else fail @mismatch(subject.at, "an `Option`", option.term)
+      id = @add_variable(name, item, is_var: false)
+      yes = @check(then, hint)
+      _ = @scope.pop()
+      no = @check(otherwise, yes.term)
+      Typed { code: :unwrap(id, take option.code, take yes.code, take no.code), term: no.term }
+    }
+    :repeat(condition, body) => {
+      test = @check(condition, BuiltIn.bool.term())
+      unit(:repeat(take test.code, @check(body, BuiltIn.unit.term()).code))
+    }
+    :block(statements) => @block(statements, hint)
+    :declare(name, is_var, written, value) => {
+      typed = @check(value, written.map(type_name => @resolve(type_name)))
+      unit(:declare(@add_variable(name, typed.term, is_var), take typed.code))
+    }
+    :assign(name, value) => {
+      id = @variable(at, name.text)
+      if not @uses[id].is_var { fail Problem { at, message: "`{name.text}` isn't a `var`" } }
+      unit(:assign(id, @check(value, @uses[id].term).code))
+    }
+  }
+}
+
+table type_of(literal: syntax.Literal) -> BuiltIn {
+  :int(_)  => :int
+  :bool(_) => :bool
+  :text(_) => :text
+}
+
+fn item_of(option: Term?) -> Term? {
+  :applied(id, arguments) = try option else return none
+  if id == Int(BuiltIn.option) { arguments[0] } else { none }
+}
+
+fn Checker.block(edit self, statements: [Expression], hint: Term?) -> Typed {
+  outer_size = @scope.size
+  var codes = List<Code>(), term = BuiltIn.unit.term()
+  for position, statement in statements {
+    is_last = position == statements.size - 1
+    typed = @check(statement, if is_last { hint } else { BuiltIn.unit.term() })
+    codes.push(take typed.code)
+    term = take typed.term
+  }
+
+  @scope.truncate(outer_size)
+  Typed { code: :block(codes), term }
+}
+
+// Returns the types that an operator takes, and the type that it gives.
+fn operator_types(operator: Operator) -> (List<BuiltIn>, BuiltIn) {
+  match operator {
+    :either | :both | :invert => ([:bool], :bool)
+    :equal | :unequal => ([:int, :bool, :text], :bool)
+    :less | :at_most | :greater | :at_least => ([:int, :text], :bool)
+    :join => ([:text], :text)
+    :add | :subtract | :multiply | :divide | :remainder | :negate => ([:int], :int)
+    :print => ([:text], :unit)
+    :to_text => ([:int], :text)
+  }
+}
+
+fn Checker.operate(edit self, operator: Operator, operands: [Expression]) -> Typed {
+  (allowed, gives) = operator_types(operator)
+  first = @check(operands[0], none)
+  if not allowed.any(built_in => built_in.term() == first.term) {
+    names = allowed.map(built_in => "`{built_in.type_name}`").join(" or ")
+    fail @mismatch(operands[0].at, names, first.term)
+  }
+
+  var codes: List<Code> = [take first.code]
+  for operand in operands[1..] { codes.push(@check(operand, first.term).code) }
+  Typed { code: :operate(operator, codes), term: gives.term() }
+}
+
+fn Checker.field(edit self, record: Expression, name: Name) -> Typed {
+  typed = @check(record, none)
+  if typed.term is :applied(id, arguments)
+      and @program.definitions[id].members().find_where(use => use.name == name.text)
+        is some(position) {
+    term = @program.definitions[id].uses[position].term.instance(arguments)
+    return Typed { code: :field(@add_use(name.at, typed.term), position, take typed.code), term }
+  }
+
+  fail Problem { at: name.at, message: "`{@show(typed.term)}` has no field `{name.text}`" }
+}
+
+fn Checker.call(edit self, function: TypeName, arguments: [Expression], hint: Term?) -> Typed {
+  name = function.name
+  if syntax.built_in_function(name.text) is some(operator) {
+    signatures.check_count(name, "type argument", 0, function.arguments.size)
+    signatures.check_count(name, "argument", operator.operand_count, arguments.size)
+    return @operate(operator, arguments)
+  }
+
+  id = signatures.find(@program, name)
+  signatures.check_count(name, "argument", @program.definitions[id].member_count, arguments.size)
+  gives = copy @program.definitions[id].result()
+  (codes, types) = @apply(id, function, arguments, gives, hint)
+  Typed { code: :call(@add_use(name.at, :applied(id, types)), codes), term: gives.instance(types) }
+}
+
+fn Checker.construct(
+  edit self,
+  record: TypeName,
+  fields: [(Name, Expression)],
+  hint: Term?,
+) -> Typed {
+  name = record.name
+  not_a_record = Problem { at: name.at, message: "`{name.text}` isn't a record" }
+  if @type_parameters.has(name.text) { fail not_a_record }
+  id = signatures.find(@program, name)
+  if @program.definitions[id].form is not :record { fail not_a_record }
+
+  field_names = @program.definitions[id].members().map(use => use.name)
+  if fields.map(field => field.0.text) != field_names {
+    listed = field_names.join(", ")
+    fail Problem {
+      at: name.at,
+      message: "`{name.text}` needs the fields ({listed}), in that order",
+    }
+  }
+
+  gives = generic.with_own_parameters(id, @program.definitions[id].type_parameters.size)
+  (codes, types) = @apply(id, record, fields.map(field => field.1), gives, hint)
+  term = Term.applied(id, types)
+  Typed { code: :construct(@add_use(name.at, term), codes), term }
+}
+
+// Checks a value for each member of a definition. Returns their code and the type arguments.
+fn Checker.apply(
+  edit self,
+  id: DefinitionId,
+  written: TypeName,
+  values: [Expression],
+  gives: Term,
+  hint: Term?,
+) -> (List<Code>, List<Term>) {
+  parameters = copy @program.definitions[id].type_parameters
+  var bindings = List<Term?>.filled(parameters.size, none)
+  if not written.arguments.is_empty() {
+    signatures.check_count(written.name, "type argument", parameters.size, written.arguments.size)
+    for position, argument in written.arguments { bindings[position] = @resolve(argument) }
+  } else if hint is some(wanted) {
+    _ = bind(gives, wanted, edit bindings)  // If they don't fit, `check` finds the mismatch.
+  }
+
+  var codes = List<Code>()
+  for position, value in values {
+    pattern = copy @program.definitions[id].uses[position].term
+    typed = @check(value, pattern.fill(bindings))
+    if not bind(pattern, typed.term, edit bindings) {
+      fail @mismatch(value.at, "`{@program.show(pattern, parameters)}`", typed.term)
+    }
+
+    codes.push(take typed.code)
+  }
+
+  var types = List<Term>()
+  for position, binding in bindings {
+    types.push(binding else fail Problem {
+      at: written.name.at,
+      message: "can't infer `{parameters[position]}`, so write `{written.name.text}[...]`",
+    })
+  }
+
+  (codes, types)
+}
+
+// Binds the pattern's parameters so that it equals the term, and returns whether that's possible.
+// The term's own parameters belong to the function that's being checked, and are never bound.
+fn bind(pattern: Term, term: Term, edit bindings: [Term?]) -> Bool {
+  match pattern {
+    :parameter(position) => {
+      if bindings[position] is none { bindings[position] = term }
+      bindings[position] == term
+    }
+    :applied(id, patterns) => {
+      :applied(found, arguments) = term else return false
+      if found != id { return false }
+      for position, inner in patterns {
+        if not bind(inner, arguments[position], edit bindings) { return false }
+      }
+
+      true
+    }
+  }
+}

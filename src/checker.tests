@@ -1,0 +1,66 @@
+import ./parser
+
+const library = """
+  record Pair[A, B] \{ first: A, second: B }
+  fn pair[A, B](first: A, second: B) -> Pair[A, B] \{ Pair(first: first, second: second) }
+  fn nothing[T]() -> Option[T] \{ none }
+  fn or_else[T](option: Option[T], other: T) -> T \{ if let x = option \{ x } else \{ other } }
+  """
+
+// Returns the type of the last variable that this body declares, or why the body is refused.
+fn outcome(body: Str) -> Text {
+  program = check(parser.parse("fn f[T](t: T) \{ {body} } {library}")) catch e { return e.message }
+  function = program.definitions[signatures.id_of_declaration(0)]
+  variable = function.uses.last_where(use => not use.name.is_empty()) else panic("there's t")
+  program.show(variable.term, function.type_parameters)
+}
+
+test "type arguments are inferred from the arguments, or from the type that's needed" {
+  expect outcome("let x = pair(t, some(1))") == "Pair[T, Option[Int]]"
+  expect outcome("let x = pair(1, t).second") == "T"
+  expect outcome("let x: Pair[Option[T], Int] = pair(nothing(), 1)") == "Pair[Option[T], Int]"
+  expect outcome("let x = or_else[Bool](none, true)") == "Bool"
+  expect outcome("let x = if true \{ some(t) } else \{ none }") == "Option[T]"
+  expect outcome("let x = nothing()") == "can't infer `T`, so write `nothing[...]`"
+  expect outcome("let x = none") == "say which type this is, as in `none[Int]`"
+}
+
+test "a generic body has to work for every type" {
+  expect outcome("let x = t + 1") == "expected `Int`, but this is `T`"
+  expect outcome("let x = t == t") == "expected `Int` or `Bool` or `Text`, but this is `T`"
+  expect outcome("let x = t.first") == "`T` has no field `first`"
+  expect outcome("let x = T()") == "`T` isn't a record"
+}
+
+test "types have to agree" {
+  expect outcome("let x = or_else(some(1), true)") == "expected `Int`, but this is `Bool`"
+  expect outcome("let x = or_else(1, 1)") == "expected `Option[T]`, but this is `Int`"
+  expect outcome("let x: Int = pair(1, 1)") == "expected `Int`, but this is `Pair[Int, Int]`"
+  expect outcome("let x = if true \{ 1 }") == "expected `Int`, but this is `Unit`"
+  expect outcome("let x = 1 == true") == "expected `Int`, but this is `Bool`"
+  expect outcome("1; print(to_text(1))") == "expected `Unit`, but this is `Int`"
+  expect outcome("while 1 \{}") == "expected `Bool`, but this is `Int`"
+  expect outcome("if let x = 1 \{}") == "expected an `Option`, but this is `Int`"
+}
+
+test "calls and records have to be complete" {
+  expect outcome("pair(1)") == "`pair` takes 2 arguments, not 1"
+  expect outcome("print()") == "`print` takes 1 argument, not 0"
+  expect outcome("pair[Int](1, 2)") == "`pair` takes 2 type arguments, not 1"
+  expect outcome("Pair(second: 1, first: 2)")
+    == "`Pair` needs the fields (first, second), in that order"
+  expect outcome("Int()") == "`Int` isn't a record"
+}
+
+test "a variable lasts to the end of its block, and only a var changes" {
+  expect outcome("let t = 1; let x = t") == "Int"
+  expect outcome("\{ let t = 1 }; let x = t") == "T"
+  expect outcome("if let y = some(1) \{} else \{ let x = y }") == "there's no variable called `y`"
+  expect outcome("let x = 1; x = 2") == "`x` isn't a `var`"
+  expect outcome("var x = 1; x = t") == "expected `Int`, but this is `T`"
+}
+
+test "a body can't make the checker run away" {
+  expect outcome("let t = pair(t, t); ".repeat(60)) == "this has a type of over 1000 names"
+  expect outcome("let x = 1" + " + 1".repeat(2000)) == "this is nested more than 1000 levels deep"
+}
