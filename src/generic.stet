@@ -62,6 +62,7 @@ pub data Program { definitions: List<Definition> = [], ids: Map<Text, Definition
 pub fn BuiltIn.term(self) -> Term { :applied(Int(self), []) }
 pub fn option_of(item: Term) -> Term { :applied(Int(BuiltIn.option), [item]) }
 
+pub fn Definition.is_generic(self) -> Bool { not @type_parameters.is_empty() }
 pub fn Definition.members(self) -> [Use] { @uses[..@member_count] }
 pub fn Definition.result(self) -> read Term { @uses[@member_count].term }
 

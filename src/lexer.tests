@@ -12,9 +12,9 @@ expect summary("a<=-b+++c")
 
 expect tokenize("a // b\r\n c d").map(token => token.starts_line) == [false, true, false, false]
 
-expect tokenize("a $") fails Problem { at: 2, message: "unexpected character `$`" }
-expect tokenize("\u{1b}") fails Problem { at: 0, message: "unexpected character U+001B" }
-expect tokenize("a \"b\n\"") fails Problem { at: 2, message: "this text has no closing quote" }
+expect tokenize("a $") fails Problem { at: 2, message: "unexpected character `$`", .. }
+expect tokenize("\u{1b}") fails Problem { at: 0, message: "unexpected character U+001B", .. }
+expect tokenize("a \"b\n\"") fails Problem { at: 2, message: "this text has no closing quote", .. }
 expect tokenize(`"a\q"`) fails Problem { at: 2, .. }
 
 test "any text reads back from its literal" (text: Text) {

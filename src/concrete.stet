@@ -1,0 +1,48 @@
+// A program in which every type is known. These types have no way to hold a type parameter.
+import ./generic { Definition, DefinitionId }
+
+pub type CombinationId = Size  // A position in `Program.combinations`.
+pub type InstanceId = Size     // A position in `Program.instances`.
+
+// A type or a function with all of its type arguments, such as `swap[Int, Box[Text]]`.
+pub data Combination { definition: DefinitionId, arguments: List<CombinationId> }
+
+// A concrete copy of a definition.
+pub data Instance {
+  combination: CombinationId,
+  definition: DefinitionId,      // For an open function, this is the case that was chosen.
+  links: List<InstanceId> = [],  // What each of the definition's uses stands for in this copy.
+}
+
+pub const main_id: InstanceId = 0
+
+pub data Program {
+  definitions: List<Definition>,
+  combinations: List<Combination>,
+  instances: List<Instance>,
+}
+
+pub fn Program.definition_of(self, id: InstanceId) -> read Definition {
+  @definitions[@instances[id].definition]
+}
+
+// Returns the name as the author would write it.
+pub fn Program.title(self, id: InstanceId) -> Text {
+  title(@definitions, @combinations, @instances[id].combination, Int.max_value())
+}
+
+// Shows about `name_count` of a combination's names, and `...` for the rest.
+pub fn title(
+  definitions: [Definition],
+  combinations: [Combination],
+  id: CombinationId,
+  name_count: Int,
+) -> Text {
+  if name_count < 1 { return "..." }
+  arguments = combinations[id].arguments
+  shown = arguments.map(
+    argument => title(definitions, combinations, argument, (name_count - 1) / arguments.size)
+  )
+
+  generic.with_arguments(definitions[combinations[id].definition].name, shown)
+}

@@ -1,0 +1,171 @@
+// Starts at main, and makes a concrete copy of each definition for each combination that's needed.
+import ./catalog { Catalog }
+import ./concrete { Combination, CombinationId, Instance, InstanceId }
+import ./generic { BuiltIn, Definition, DefinitionId, Term }
+import ./problem { Problem, Step }
+
+pub data Limits {
+  max_names: Int = 100,       // In one combination. `swap[Int, Box[Text]]` has four.
+  max_copies: Int = 100_000,  // Of all generic definitions together.
+}
+
+// A chain shows each place in the source this many times, which is enough to see a pattern.
+const max_repeats = 3
+const names_in_a_message = 12
+
+// Which instance first needed another, and where.
+type Cause { needed_by: InstanceId, at: Size }
+
+type Stamper {
+  definitions: read List<Definition>,
+  limits: Limits,
+  combinations: Catalog<Combination>,
+  name_counts: List<Int> = [],     // One for each combination.
+  needed: Catalog<CombinationId>,  // This gives each instance its id.
+  instances: List<Instance> = [],
+  causes: List<Cause?> = [],  // One for each instance. Only main has none.
+  copy_count: Int = 0,
+}
+
+pub fn stamp(program: generic.Program, limits: Limits) -> concrete.Program {
+  var stamper = Stamper {
+    definitions: program.definitions,
+    limits,
+    combinations: Catalog.new(),
+    needed: Catalog.new(),
+  }
+
+  main = stamper.combine(:applied(find_main(program), []), [])
+
+  // Taking the newest first follows a growing type straight to the limit. Taking the oldest would
+  // make every smaller copy first, and there may be exponentially many.
+  var pending: List<InstanceId> = [stamper.need(main, none)]
+  while pending.pop() is some(id) {
+    known = stamper.instances.size
+    stamper.link(id)
+    for added in reverse known..stamper.instances.size { pending.push(added) }
+  }
+
+  concrete.Program {
+    definitions: program.definitions,
+    combinations: stamper.combinations.keys,
+    instances: stamper.instances,
+  }
+}
+
+fn find_main(program: generic.Program) -> DefinitionId {
+  id = program.ids.get("main") else fail Problem { at: 0, message: "there's no `fn main()`" }
+  main = program.definitions[id]
+  if main.is_generic() or main.member_count > 0 or main.result() != BuiltIn.unit.term() {
+    fail Problem {
+      at: main.at,
+      message: "`main` can't have type parameters, parameters or a result",
+    }
+  }
+
+  id
+}
+
+// Returns the combination that a term stands for, given those of its parameters.
+fn Stamper.combine(edit self, term: Term, bindings: [CombinationId]) -> CombinationId {
+  match term {
+    :parameter(position) => bindings[position]
+    :applied(definition, terms) => {
+      var arguments = List<CombinationId>()
+      for argument in terms { arguments.push(@combine(argument, bindings)) }
+      id = @combinations.add(Combination { definition, arguments })
+      if id == @name_counts.size {
+        @name_counts.push(1 + arguments.sum(argument => @name_counts[argument]))
+      }
+
+      id
+    }
+  }
+}
+
+// Returns the combination's instance. A new one isn't linked yet.
+fn Stamper.need(edit self, combination: CombinationId, cause: Cause?) -> InstanceId {
+  id = @needed.add(combination)
+  if id < @instances.size { return id }
+
+  @instances.push(Instance { combination, definition: @combinations.keys[combination].definition })
+  @causes.push(cause)
+  if @name_counts[combination] > @limits.max_names {
+    fail @problem(
+      id,
+      "types keep growing: one combination has over {@limits.max_names} names (--max-names)",
+    )
+  }
+
+  if not @combinations.keys[combination].arguments.is_empty() { @copy_count += 1 }
+  if @copy_count > @limits.max_copies {
+    fail @problem(
+      id,
+      "this needs over {@limits.max_copies} copies of generic definitions (--max-copies)",
+    )
+  }
+
+  id
+}
+
+fn Stamper.link(edit self, id: InstanceId) {
+  (definition_id, bindings) = @choose_definition(id)
+  @instances[id].definition = definition_id
+  definitions = @definitions
+  definition = definitions[definition_id]
+  for use in definition.uses {
+    // A built-in type isn't in the source, so what it needs is blamed on the place that named it.
+    at = if definition.form is :built_in(_) { @place(id) } else { use.at }
+    link = @need(@combine(use.term, bindings), Cause { needed_by: id, at })
+    @instances[id].links.push(link)
+  }
+}
+
+// Returns the definition to copy, and what its type parameters stand for.
+fn Stamper.choose_definition(self, id: InstanceId) -> (DefinitionId, List<CombinationId>) {
+  combination = @combinations.keys[@instances[id].combination]
+  definition = @definitions[combination.definition]
+  :open_function(cases) =
+    definition.form else return (combination.definition, combination.arguments)
+
+  target = @combinations.keys[combination.arguments[0]]
+  case = cases.get(target.definition) else fail @problem(
+    id,
+    "`{definition.name}` has no case for `{@definitions[target.definition].name}`",
+  )
+
+  (case, target.arguments)
+}
+
+fn Stamper.place(self, id: InstanceId) -> Size {
+  @causes[id]?.at else @definitions[@instances[id].definition].at
+}
+
+fn Stamper.title(self, id: InstanceId) -> Text {
+  concrete.title(@definitions, @combinations.keys, @instances[id].combination, names_in_a_message)
+}
+
+// Returns a problem with an instance, along with the chain of needs from main to it.
+fn Stamper.problem(self, culprit: InstanceId, message: Str) -> Problem {
+  var path = List<(Cause, InstanceId)>(), current = culprit
+  while @causes[current] is some(cause) {
+    path.push((cause, current))
+    current = cause.needed_by
+  }
+
+  var chain = List<Step>(), visits = Map<(DefinitionId, Size), Int>(), skipped = 0
+  for (cause, id) in reverse path {
+    edit count = visits.get_or_insert((@instances[cause.needed_by].definition, cause.at), 0)
+    count += 1
+    if count > max_repeats and id != culprit {
+      skipped += 1
+      continue
+    }
+
+    if skipped > 0 { chain.push(:repeats(skipped)) }
+    skipped = 0
+    chain.push(:at(cause.at, "{@title(cause.needed_by)} needs {@title(id)}"))
+  }
+
+  Problem { at: @place(culprit), message, chain }
+}

@@ -1,0 +1,101 @@
+import ./checker
+import ./parser
+
+const library = """
+  record Box[T] \{ item: T }
+  record Pair[A, B] \{ first: A, second: B }
+  fn id[T](value: T) -> T \{ value }
+  open fn weigh[T](value: T) -> Int
+  fn weigh for Int(n: Int) -> Int \{ n }
+  fn weigh for Box[T](box: Box[T]) -> Int \{ weigh(box.item) }
+  """
+
+// Lists what's created, apart from built-in types, or says why the program is refused.
+fn outcome(code: Str, limits: Limits = Limits {}) -> Text {
+  source = "{code}\n{library}"
+  program = stamp(checker.check(parser.parse(source)), limits) catch e {
+    return e.describe("t", source)
+  }
+
+  var titles = List<Text>()
+  for id in 0..program.instances.size {
+    if program.definition_of(id).form is not :built_in(_) { titles.push(program.title(id)) }
+  }
+
+  titles.sorted().join(" ")
+}
+
+test "each combination that main needs is created once, and no other" {
+  expect outcome("fn main() \{}") == "main"
+  expect outcome("fn main() \{ let a = id(1) + id(2); let b = id(Box(item: id(true))) }")
+    == "Box[Bool] id[Bool] id[Box[Bool]] id[Int] main"
+  expect outcome("fn main() \{} fn unused() -> Int \{ id(1) }") == "main"
+}
+
+test "a type that's only named as an argument isn't created" {
+  expect outcome("fn main() \{ f[Box[Int]]() } fn f[T]() \{}") == "f[Box[Int]] main"
+}
+
+test "recursion is fine while its types don't grow" {
+  expect outcome("fn main() \{ f[Int, Bool]() } fn f[A, B]() \{ f[B, A]() }")
+    == "f[Bool, Int] f[Int, Bool] main"
+  expect outcome("fn main() \{ let a = none[L[Int]] } record L[T] \{ next: Option[L[T]] }")
+    == "L[Int] main"
+}
+
+test "an open function leads to the case for its type" {
+  expect outcome("fn main() \{ let a = weigh(Box(item: 1)) }")
+    == "Box[Int] main weigh[Box[Int]] weigh[Int]"
+  expect outcome("fn main() \{ let a = weigh(Box(item: true)) }") == """
+    t:7:43: `weigh` has no case for `Bool`
+      t:1:21: main needs weigh[Box[Bool]]
+      t:7:43: weigh[Box[Bool]] needs weigh[Bool]
+    """
+}
+
+test "a function whose types grow stops at the limit, and its chain is shown" {
+  code = "fn main() \{ f[Int]() }\nfn f[T]() \{ f[Box[T]]() }"
+  expect outcome(code, Limits { max_names: 8 }) == """
+    t:2:13: types keep growing: one combination has over 8 names (--max-names)
+      t:1:13: main needs f[Int]
+      t:2:13: f[Int] needs f[Box[Int]]
+      t:2:13: f[Box[Int]] needs f[Box[Box[Int]]]
+      t:2:13: f[Box[Box[Int]]] needs f[Box[Box[Box[Int]]]]
+      ... 3 more steps through the same places ...
+      t:2:13: f[Box[Box[Box[Box[Box[Box[Int]]]]]]] needs f[Box[Box[Box[Box[Box[Box[Box[Int]]]]]]]]
+    """
+}
+
+test "a record whose types grow stops too" {
+  code = "fn main() \{ let a = none[R[Int]] }\nrecord R[T] \{ next: Option[R[Box[T]]] }"
+  expect outcome(code, Limits { max_names: 4 }) == """
+    t:2:21: types keep growing: one combination has over 4 names (--max-names)
+      t:1:21: main needs R[Int]
+      t:2:21: R[Int] needs Option[R[Box[Int]]]
+      t:2:21: Option[R[Box[Int]]] needs R[Box[Int]]
+      t:2:21: R[Box[Int]] needs Option[R[Box[Box[Int]]]]
+    """
+}
+
+test "types that double, branch or grow through other functions stop quickly, with a short chain" {
+  body = each("f[Pair[T, T]]()", "f[Box[T]](); f[Option[T]]()", "g[Option[T]]()")
+  refusal = outcome("fn main() \{ f[Int]() } fn f[T]() \{ {body} } fn g[T]() \{ f[T]() }")
+  expect refusal.contains("types keep growing") and refusal.contains("main needs f[Int]")
+  expect refusal.size < 1500
+}
+
+test "a program that's exactly at a limit is accepted" {
+  code = "fn main() \{ let a = id(Box(item: 1)) }"
+  expect outcome(code, Limits { max_names: 3, max_copies: 2 }) == "Box[Int] id[Box[Int]] main"
+  expect outcome(code, Limits { max_names: 2 }).contains("over 2 names")
+  expect outcome(code, Limits { max_copies: 1 }) == """
+    t:1:21: this needs over 1 copies of generic definitions (--max-copies)
+      t:1:21: main needs id[Box[Int]]
+    """
+}
+
+test "main has to exist, and be plain" {
+  expect outcome("") == "t:1:1: there's no `fn main()`"
+  expect outcome(each("fn main[T]() \{}", "fn main(a: Int) \{}", "fn main() -> Int \{ 1 }"))
+    == "t:1:4: `main` can't have type parameters, parameters or a result"
+}
