@@ -10,11 +10,13 @@ pub data Combination { definition: DefinitionId, arguments: List<CombinationId> 
 // A concrete copy of a definition.
 pub data Instance {
   combination: CombinationId,
-  definition: DefinitionId,      // For an open function, this is the case that was chosen.
+  definition: DefinitionId,  // For an open function, this is the case that was chosen.
   links: List<InstanceId> = [],  // What each of the definition's uses stands for in this copy.
+  words: Size = 0,  // For a type, the size of its values, once the program has been measured.
 }
 
 pub const main_id: InstanceId = 0
+pub const names_in_a_message = 12
 
 pub data Program {
   definitions: List<Definition>,
@@ -27,8 +29,8 @@ pub fn Program.definition_of(self, id: InstanceId) -> read Definition {
 }
 
 // Returns the name as the author would write it.
-pub fn Program.title(self, id: InstanceId) -> Text {
-  title(@definitions, @combinations, @instances[id].combination, Int.max_value())
+pub fn Program.title(self, id: InstanceId, name_count: Int = Int.max_value()) -> Text {
+  title(@definitions, @combinations, @instances[id].combination, name_count)
 }
 
 // Shows about `name_count` of a combination's names, and `...` for the rest.

@@ -1,6 +1,6 @@
 // Starts at main, and makes a concrete copy of each definition for each combination that's needed.
 import ./catalog { Catalog }
-import ./concrete { Combination, CombinationId, Instance, InstanceId }
+import ./concrete { Combination, CombinationId, Instance, InstanceId, names_in_a_message }
 import ./generic { BuiltIn, Definition, DefinitionId, Term }
 import ./problem { Problem, Step }
 
@@ -11,7 +11,6 @@ pub data Limits {
 
 // A chain shows each place in the source this many times, which is enough to see a pattern.
 const max_repeats = 3
-const names_in_a_message = 12
 
 // Which instance first needed another, and where.
 type Cause { needed_by: InstanceId, at: Size }

@@ -1,0 +1,39 @@
+import ./checker
+import ./parser
+import ./stamper
+
+// Returns the size of a type, or why it has none.
+fn size_of(type_name: Str, records: Str = "") -> Text {
+  source = """
+    fn main() \{ let a = none[{type_name}] }
+    record Pair[A, B] \{ first: A, second: B }
+    {records}
+    """
+
+  var program = stamper.stamp(checker.check(parser.parse(source)), stamper.Limits {})
+  measure(edit program) catch e { return e.describe("t", source) }
+  "{program.instances[program.instances[concrete.main_id].links[1]].words}"
+}
+
+expect size_of("Pair[Unit, Empty]", "record Empty \{}") == "0"
+expect size_of("Pair[Pair[Int, Text], Pair[Bool, Option[Pair[Int, Int]]]]") == "4"
+expect size_of("Node", "record Node \{ item: Int, next: Option[Node] }") == "2"
+
+test "a record can't contain itself, even through a generic one" {
+  expect size_of("Knot", "record Knot \{ inner: Pair[Int, Knot] }") == """
+    t:3:8: `Knot` contains itself, so it has no size. Put one of these fields in an `Option`
+      t:3:22: Knot contains Pair[Int, Knot]
+      t:2:39: Pair[Int, Knot] contains Knot
+    """
+  expect size_of("Knot", "record Knot \{ inner: Knot }").ends_with("Knot contains Knot")
+}
+
+test "records that double in size stop at the limit" {
+  var records = "record R0 \{ a: Int }"
+  for level in 1..=70 {
+    records.add(" record R{level} \{ a: R{level - 1}, b: R{level - 1} }")
+  }
+
+  expect size_of("R20", records) == "1048576"
+  expect size_of("R70", records).ends_with("`R21` takes over 1048576 words")
+}
