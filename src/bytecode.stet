@@ -1,0 +1,157 @@
+// Turns a concrete program into instructions for a stack machine.
+//
+// The machine knows nothing of types. A record is just its fields' words, side by side on the
+// stack, so each instruction that moves a value is told its size.
+import ./concrete { InstanceId, Program }
+import ./generic { Code, UseId }
+import ./syntax { Operator }
+
+pub type Word = int(Int) | bool(Bool) | text(Frozen<Text>) | absent | present(Frozen<List<Word>>)
+
+// An offset counts from the start of the frame, and a target is a position in the function.
+pub type Instruction =
+  | push(Word)
+  | load(offset: Size, words: Size)
+  | store(offset: Size, words: Size)
+  | keep_field(words_before: Size, words: Size, words_after: Size)
+  | wrap(words: Size)
+  | unwrap_or_jump(target: Size)
+  | jump(target: Size)
+  | jump_unless(target: Size)
+  | operate(Operator)
+  | call(InstanceId)
+  | leave
+
+// A frame has the arguments, and then the variables.
+pub data Function {
+  argument_words: Size = 0,
+  frame_words: Size = 0,
+  instructions: List<Instruction> = [],
+}
+
+type Builder {
+  program: read Program,
+  links: [InstanceId],
+  offsets: Map<UseId, Size> = Map(),
+  function: Function = Function {},
+}
+
+// Returns an entry for each instance, which is empty if that's a type.
+pub fn lower(program: Program) -> List<Function> {
+  List.filled_by(program.instances.size, id => lower_instance(program, id))
+}
+
+fn lower_instance(program: Program, id: InstanceId) -> Function {
+  definition = program.definition_of(id)
+  :function(body) = definition.form else return Function {}
+
+  var builder = Builder { program, links: program.instances[id].links }
+  for parameter in 0..definition.member_count { builder.reserve(parameter) }
+  builder.function.argument_words = builder.function.frame_words
+  builder.lower(body)
+  builder.emit(:leave)
+  builder.function
+}
+
+fn Builder.words(self, use: UseId) -> Size { @program.instances[@links[use]].words }
+
+fn Builder.emit(edit self, take instruction: Instruction) {
+  @function.instructions.push(instruction)
+}
+
+fn Builder.here(self) -> Size { @function.instructions.size }
+
+fn Builder.reserve(edit self, variable: UseId) {
+  @offsets[variable] = @function.frame_words
+  @function.frame_words += @words(variable)
+}
+
+fn Builder.offset(self, variable: UseId) -> Size {
+  @offsets.get(variable) else panic("a variable is declared before it's used")
+}
+
+fn Builder.store(edit self, variable: UseId) { @emit(:store(@offset(variable), @words(variable))) }
+
+// Leaves room for a jump whose target isn't known yet.
+fn Builder.gap(edit self) -> Size {
+  @emit(:leave)
+  @here() - 1
+}
+
+fn Builder.fill(edit self, gap: Size, take jump: Instruction) { @function.instructions[gap] = jump }
+
+fn Builder.lower_all(edit self, codes: [Code]) {
+  for code in codes { @lower(code) }
+}
+
+fn Builder.lower(edit self, code: Code) {
+  match code {
+    :literal(:int(value)) => @emit(:push(:int(value)))
+    :literal(:bool(value)) => @emit(:push(:bool(value)))
+    :literal(:text(value)) => @emit(:push(:text(Frozen.of(value))))
+    :load(variable) => @emit(:load(@offset(variable), @words(variable)))
+    :call(function, arguments) => {
+      @lower_all(arguments)
+      @emit(:call(@links[function]))
+    }
+    // All but the last statement of a block have the type Unit, and so leave nothing behind.
+    :construct(_, parts) | :block(parts) => @lower_all(parts)
+    :field(record_type, position, record) => {
+      @lower(record)
+      sizes = @program.instances[@links[record_type]].links.map(id => @program.instances[id].words)
+      @emit(:keep_field(sizes[..position].sum(), sizes[position], sizes[position + 1..].sum()))
+    }
+    :absent(_) => @emit(:push(:absent))
+    :present(item_type, item) => {
+      @lower(item)
+      @emit(:wrap(@words(item_type)))
+    }
+    :operate(:both, operands) => @branch(operands[0], operands[1], :literal(:bool(false)))
+    :operate(:either, operands) => @branch(operands[0], :literal(:bool(true)), operands[1])
+    :operate(operator, operands) => {
+      @lower_all(operands)
+      @emit(:operate(operator))
+    }
+    :branch(condition, then, otherwise) => @branch(condition, then, otherwise)
+    :unwrap(variable, option, then, otherwise) => {
+      @lower(option)
+      test = @gap()
+      @reserve(variable)
+      @store(variable)
+      @fill(test, :unwrap_or_jump(@alternatives(then, otherwise)))
+    }
+    :repeat(condition, body) => {
+      start = @here()
+      @lower(condition)
+      test = @gap()
+      @lower(body)
+      @emit(:jump(start))
+      @fill(test, :jump_unless(@here()))
+    }
+    :declare(variable, value) => {
+      @lower(value)
+      @reserve(variable)
+      @store(variable)
+    }
+    :assign(variable, value) => {
+      @lower(value)
+      @store(variable)
+    }
+  }
+}
+
+fn Builder.branch(edit self, condition: Code, then: Code, otherwise: Code) {
+  @lower(condition)
+  test = @gap()
+  @fill(test, :jump_unless(@alternatives(then, otherwise)))
+}
+
+// Lowers both arms of an `if`, and returns where the second begins.
+fn Builder.alternatives(edit self, then: Code, otherwise: Code) -> Size {
+  @lower(then)
+  exit = @gap()
+  second = @here()
+  @lower(otherwise)
+  @fill(exit, :jump(@here()))
+  second
+}

@@ -1,0 +1,146 @@
+// The small runtime, which runs bytecode.
+import ./bytecode { Function, Word }
+import ./concrete { InstanceId }
+import ./syntax { Operator }
+
+// Endless recursion has to end in a message, and not by using up the computer's memory.
+const max_calls = 1_000_000
+const max_stack_words = 1 << 24
+
+// A fault doesn't name its function, since merging may have put another in that one's place.
+pub table Fault    | message: Str {
+  overflow         | "a number doesn't fit in 64 bits"
+  division_by_zero | "division by zero"
+  stack_overflow   | "the stack is full"
+}
+
+type Frame { function: InstanceId, base: Size, next: Size = 0 }
+type Stack { words: List<Word> = [] }
+
+// Runs main, and passes each line that it prints to `print`.
+pub fn run(functions: [Function], print: fn(Str)) {
+  var stack = Stack {}, callers = List<Frame>()
+  var frame = stack.enter(functions, concrete.main_id)
+  loop {
+    function = functions[frame.function]
+    instruction = function.instructions[frame.next]
+    frame.next += 1
+    match instruction {
+      :push(word) => stack.words.push(word)
+      :load(offset, words) => {
+        stack.check_room(words)
+        for i in 0..words { stack.words.push(stack.words[frame.base + offset + i]) }
+      }
+      :store(offset, words) => for i in reverse 0..words {
+        word = stack.pop()
+        stack.words[frame.base + offset + i] = word
+      }
+      :keep_field(words_before, words, words_after) => {
+        end = stack.words.size - words_after
+        stack.words.truncate(end)
+        stack.words.remove_range(end - words - words_before, end - words)
+      }
+      :wrap(words) => {
+        item = stack.words.split_off(stack.words.size - words)
+        stack.words.push(:present(Frozen.of(item)))
+      }
+      :unwrap_or_jump(target) => if stack.pop() is :present(item) {
+        stack.words.extend(item)
+      } else {
+        frame.next = target
+      }
+      :jump(target) => frame.next = target
+      :jump_unless(target) => if stack.pop() is :bool(false) { frame.next = target }
+      :operate(:print) => print(as_text(stack.pop()))
+      :operate(operator) => stack.operate(operator)
+      :call(callee) => {
+        if callers.size == max_calls { fail Fault.stack_overflow }
+        callers.push(frame)
+        frame = stack.enter(functions, callee)
+      }
+      :leave => {
+        // The result is above the frame, and takes its place.
+        stack.words.remove_range(frame.base, frame.base + function.frame_words)
+        frame = callers.pop() else return
+      }
+    }
+  }
+}
+
+fn Stack.pop(edit self) -> Word {
+  @words.pop() else panic("checked code pushes before it pops")
+}
+
+fn Stack.check_room(self, words: Size) {
+  if @words.size + words > max_stack_words { fail Fault.stack_overflow }
+}
+
+// Starts a call, whose arguments are on top of the stack.
+fn Stack.enter(edit self, functions: [Function], id: InstanceId) -> Frame {
+  base = @words.size - functions[id].argument_words
+  variable_words = functions[id].frame_words - functions[id].argument_words
+  @check_room(variable_words)
+  @words.grow_by(variable_words, :absent)
+  Frame { function: id, base }
+}
+
+fn Stack.operate(edit self, operator: Operator) {
+  last = @pop()
+  result = if operator.operand_count == 1 {
+    unary(operator, last)
+  } else {
+    binary(operator, @pop(), last)
+  }
+
+  @words.push(result)
+}
+
+fn unary(operator: Operator, operand: Word) -> Word {
+  match (operator, operand) {
+    (:invert, :bool(value)) => :bool(not value)
+    (:negate, :int(value)) => arithmetic(:subtract, 0, value)
+    (:to_text, :int(value)) => :text(Frozen.of("{value}"))
+    else => panic("the checker allows no other operand")
+  }
+}
+
+fn binary(operator: Operator, left: Word, right: Word) -> Word {
+  match operator {
+    :equal => :bool(left == right)
+    :unequal => :bool(left != right)
+    :less => :bool(is_less(left, right))
+    :greater => :bool(is_less(right, left))
+    :at_most => :bool(not is_less(right, left))
+    :at_least => :bool(not is_less(left, right))
+    :join => :text(Frozen.of("{as_text(left)}{as_text(right)}"))
+    else => arithmetic(operator, as_int(left), as_int(right))
+  }
+}
+
+fn is_less(left: Word, right: Word) -> Bool {
+  if left is :int(value) { value < as_int(right) } else { as_text(left) < as_text(right) }
+}
+
+fn arithmetic(operator: Operator, left: Int, right: Int) -> Word {
+  if right == 0 and operator is :divide | :remainder { fail Fault.division_by_zero }
+  exact = match operator {
+    :add => i128(left) + right
+    :subtract => i128(left) - right
+    :multiply => i128(left) * right
+    :divide => i128(left) / right
+    :remainder => i128(left) % right
+    else => panic("no other operator is arithmetic")
+  }
+
+  :int(Int.of(exact) else fail Fault.overflow)
+}
+
+fn as_int(word: Word) -> Int {
+  :int(value) = word else panic("the checker found this to be an Int")
+  value
+}
+
+fn as_text(word: Word) -> Str {
+  :text(value) = word else panic("the checker found this to be a Text")
+  value
+}

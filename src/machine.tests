@@ -1,0 +1,61 @@
+import ./checker
+import ./layout
+import ./parser
+import ./stamper
+
+const library = """
+  record Pair[A, B] \{ first: A, second: B }
+  record Link \{ item: Int, next: Option[Link] }
+  fn swap[A, B](p: Pair[A, B]) -> Pair[B, A] \{ Pair(first: p.second, second: p.first) }
+  fn say(n: Int) \{ print(to_text(n)) }
+  fn tell(b: Bool) \{ print(if b \{ "yes" } else \{ "no" }) }
+  fn loud(b: Bool) -> Bool \{ print("ran"); b }
+  fn depth(n: Int) -> Int \{ if n == 0 \{ 0 } else \{ 1 + depth(n - 1) } }
+  """
+
+// Returns the lines that this body of main prints, and then its fault if it has one.
+fn output(body: Str) -> Text {
+  checked = checker.check(parser.parse("fn main() \{ {body} }\n{library}"))
+  var program = stamper.stamp(checked, stamper.Limits {}), lines = List<Text>()
+  layout.measure(edit program)
+  run(bytecode.lower(program), line => lines.push(line)) catch fault { lines.push(fault.name) }
+  lines.join(" ")
+}
+
+expect output("say(1 + 2 * 3 - -4); say(-7 / 2); say(-7 % 2)") == "11 -3 -1"
+expect output("tell(1 < 1); tell(1 <= 1); tell(2 > 1); tell(1 >= 2)") == "no yes yes no"
+expect output(`tell("ab" < "b"); tell("a" ++ "b" == "ab"); tell(true != true)`) == "yes yes no"
+expect output("tell(false and loud(true)); tell(true or loud(true))") == "no yes"
+expect output("tell(true and loud(false)); tell(not true or loud(true))") == "ran no ran yes"
+expect output("var i = 0; while i < 3 \{ let j = i; say(j); i = j + 1 }") == "0 1 2"
+
+test "values of different sizes are moved whole" {
+  expect output("""
+    let p = swap(Pair(first: Pair(first: 1, second: "a"), second: Pair(first: \{}, second: 2)))
+    say(p.first.second); say(p.second.first); print(p.second.second)
+    if let q = some(p.second) \{ print(q.second) } else \{ print("lost") }
+    if let u = some(\{}) \{ print("unit") }
+    if let n = none[Int] \{ say(n) } else \{ print("none") }
+    """)
+    == "2 1 a a unit none"
+}
+
+test "a fault stops the program, and keeps what it printed" {
+  smallest = "(-9223372036854775807 - 1)"
+  expect output("say(1); say(1 {each("/", "%")} 0); say(2)") == "1 division_by_zero"
+  expect output("say({each("-", "2 * ", "-1 + ", "0 - ")}{smallest})") == "overflow"
+  expect output("say({smallest} % -1); say({smallest} / -1)") == "0 overflow"
+}
+
+test "deep recursion works, and endless recursion is a fault" {
+  expect output("say(depth(100000)); say(depth(-1))") == "100000 stack_overflow"
+}
+
+test "a long linked list is built and dropped" {
+  expect output("""
+    var list = none[Link]; var i = 0
+    while i < 500000 \{ list = some(Link(item: i, next: list)); i = i + 1 }
+    list = none; say(i)
+    """)
+    == "500000"
+}
