@@ -140,8 +140,8 @@ fn add_case(edit program: Program, id: DefinitionId, name: Name, target: Name) {
   count = case.type_parameters.size
   check_count(target, "type parameter", program.definitions[target_id].type_parameters.size, count)
 
-  target_type = generic.with_own_parameters(target_id, count)
-  wanted = program.definitions[open_id].uses.map(use => use.term.instance([target_type]))
+  arguments = [generic.with_own_parameters(target_id, count)]
+  wanted = program.definitions[open_id].uses.map(use => use.term.instance(arguments))
   if case.uses.map(use => use.term) != wanted {
     shown = wanted.map(term => program.show(term, case.type_parameters))
     types = "({shown[..shown.size - 1].join(", ")}) -> {shown[shown.size - 1]}"
