@@ -28,6 +28,15 @@ pub fn Program.definition_of(self, id: InstanceId) -> read Definition {
   @definitions[@instances[id].definition]
 }
 
+// Returns whether the instance has type arguments.
+pub fn Program.is_copy(self, id: InstanceId) -> Bool {
+  not @combinations[@instances[id].combination].arguments.is_empty()
+}
+
+pub fn Program.is_in_output(self, id: InstanceId) -> Bool {
+  @definition_of(id).form is not :built_in(_)
+}
+
 // Returns the name as the author would write it.
 pub fn Program.title(self, id: InstanceId, name_count: Int = Int.max_value()) -> Text {
   title(@definitions, @combinations, @instances[id].combination, name_count)

@@ -1,5 +1,5 @@
 // These tests run the real main on a simulated machine.
-import server/scenarios { CommandResult, run_command }
+import server/scenarios { CommandResult, read_file, run_command }
 
 const units: Str = embed "../examples/units.gen"
 const endless: Str = embed "../examples/endless.gen"
@@ -55,5 +55,22 @@ test "the limits can be changed" with scenarios {
 
     expect run_command("run units.gen --max-copies 8").exit_code == 1
     expect run_command("run units.gen --max-copies 9").exit_code == 0
+  })
+}
+
+test "build writes a program that runs like its source" with scenarios {
+  with_tool(() => {
+    expect run_command("build units.gen -o out.gen").exit_code == 0
+    expect run_command("run out.gen") == run_command("run units.gen")
+    expect read_file("out.gen") == run_command("build units.gen").stdout
+  })
+}
+
+test "build replaces neither its source, nor an earlier output when it fails" with scenarios {
+  with_tool(() => {
+    expect run_command("build units.gen -o ./units.gen")
+      == CommandResult { exit_code: 2, stderr: "stamp: the output would replace the source\n" }
+    expect run_command("build endless.gen -o units.gen").exit_code == 1
+    expect read_file("units.gen") == units
   })
 }

@@ -1,0 +1,156 @@
+// Writes a concrete program as source text, which this compiler can read and run again.
+import ./concrete { InstanceId, Program }
+import ./generic { Code, Use, UseId }
+import ./lexer
+import ./naming
+import ./syntax { Operator, tightest }
+
+// Writes one record or function.
+type Writer {
+  program: read Program,
+  names: [Text],
+  uses: [Use],
+  links: [InstanceId],
+  text: Text = "",
+  indent: Size = 0,
+}
+
+pub fn emit(program: Program) -> Text {
+  names = naming.output_names(program)
+  var ids = List.filled_by(program.instances.size, id => InstanceId(id))
+  ids.retain(id => program.is_in_output(id))
+  ids.sort_by(id => program.instances[id].definition)
+  ids.map(id => heading(program, id) + declaration(program, names, id)).join("\n")
+}
+
+fn heading(program: Program, id: InstanceId) -> Text {
+  if program.definition_of(id).form is :record {
+    return "// {program.title(id)}: {program.instances[id].words.with_noun("word", "words")}\n"
+  }
+
+  if program.is_copy(id) { "// {program.title(id)}\n" } else { "" }
+}
+
+fn declaration(program: Program, names: [Text], id: InstanceId) -> Text {
+  definition = program.definition_of(id)
+  var writer = Writer { program, names, uses: definition.uses, links: program.instances[id].links }
+  members = List.filled_by(definition.member_count, use => writer.with_type(use)).join(", ")
+  :function(body) = definition.form else {
+    return "record {names[id]} {if members.is_empty() { "\{}" } else { "\{ {members} }" }}\n"
+  }
+
+  result = writer.name(definition.member_count)
+  arrow: Text = if result == generic.BuiltIn.unit.type_name { "" } else { " -> {result}" }
+  writer.write(body)
+  "fn {names[id]}({members}){arrow} {writer.text}\n"
+}
+
+fn Writer.name(self, use: UseId) -> Text { @name_of_instance(@links[use]) }
+fn Writer.with_type(self, use: UseId) -> Text { "{@uses[use].name}: {@name(use)}" }
+
+// An Option is a pointer whatever it points to, so it stays built in.
+fn Writer.name_of_instance(self, id: InstanceId) -> Text {
+  if @program.definition_of(id).form is not :built_in(:option) { return @names[id] }
+  "Option[{@name_of_instance(@program.instances[id].links[0])}]"
+}
+
+fn Writer.field_name(self, record_type: UseId, position: Size) -> Text {
+  @program.definition_of(@links[record_type]).uses[position].name
+}
+
+fn Writer.new_line(edit self) { @text.add("\n{"  ".repeat(@indent)}") }
+
+// Writes code, in parentheses if it binds less tightly than `lowest`.
+fn Writer.write(edit self, code: Code, lowest: Int = 0) {
+  match code {
+    :literal(:int(value)) => @text.add_int(value)
+    :literal(:bool(value)) => @text.add("{value}")
+    :literal(:text(value)) => @text.add(lexer.quote(value))
+    :load(variable) => @text.add(@uses[variable].name)
+    :call(function, arguments) => @call(@name(function), arguments)
+    :construct(record_type, fields) => {
+      @text.add("{@name(record_type)}(")
+      for position, field in fields {
+        if position > 0 { @text.add(", ") }
+        @after("{@field_name(record_type, position)}: ", field)
+      }
+
+      @text.add(")")
+    }
+    :field(record_type, position, record) => {
+      @write(record, tightest)
+      @text.add(".{@field_name(record_type, position)}")
+    }
+    :absent(item_type) => @text.add("none[{@name(item_type)}]")
+    :present(_, item) => {
+      @after("some(", item)
+      @text.add(")")
+    }
+    :operate(operator, operands) => {
+      if operator.precedence < lowest { @text.add("(") }
+      @operation(operator, operands)
+      if operator.precedence < lowest { @text.add(")") }
+    }
+    :branch(condition, then, otherwise) => {
+      @after("if ", condition)
+      @arms(then, otherwise)
+    }
+    :unwrap(variable, option, then, otherwise) => {
+      @after("if let {@uses[variable].name} = ", option)
+      @arms(then, otherwise)
+    }
+    :repeat(condition, body) => {
+      @after("while ", condition)
+      @after(" ", body)
+    }
+    :block(statements) => @block(statements)
+    :declare(variable, value) => {
+      keyword = if @uses[variable].is_var { "var" } else { "let" }
+      @after("{keyword} {@with_type(variable)} = ", value)
+    }
+    :assign(variable, value) => @after("{@uses[variable].name} = ", value)
+  }
+}
+
+fn Writer.after(edit self, prefix: Str, code: Code, lowest: Int = 0) {
+  @text.add(prefix)
+  @write(code, lowest)
+}
+
+fn Writer.call(edit self, name: Str, arguments: [Code]) {
+  @text.add("{name}(")
+  for position, argument in arguments {
+    @after(if position > 0 { ", " } else { "" }, argument)
+  }
+
+  @text.add(")")
+}
+
+fn Writer.operation(edit self, operator: Operator, operands: [Code]) {
+  if operator.is_call() { return @call(operator.symbol, operands) }
+  if operands is [operand] {
+    space = if operator is :invert { " " } else { "" }
+    return @after("{operator.symbol}{space}", operand, operator.precedence)
+  }
+
+  @write(operands[0], operator.precedence)
+  @after(" {operator.symbol} ", operands[1], operator.precedence + 1)
+}
+
+fn Writer.arms(edit self, then: Code, otherwise: Code) {
+  @after(" ", then)
+  if otherwise != :block([]) { @after(" else ", otherwise) }
+}
+
+fn Writer.block(edit self, statements: [Code]) {
+  @text.add("\{")
+  @indent += 1
+  for statement in statements {
+    @new_line()
+    @write(statement)
+  }
+
+  @indent -= 1
+  if not statements.is_empty() { @new_line() }
+  @text.add("}")
+}

@@ -1,0 +1,53 @@
+import ./compiler
+
+fn output(source: Str) -> Text { emit(compiler.compile(source)) }
+
+test "each copy is written with its own name and concrete types" {
+  expect output("""
+    record Box[T] \{ item: T, next: Option[Box[T]] }
+    fn single[T](item: T) -> Box[T] \{ Box(item: item, next: none) }
+    fn main() \{ var text = single("a\\n").item; if let b = single(1).next \{ text = "" } }
+    """)
+    == """
+      // Box[Text]: 2 words
+      record Box_Text \{ item: Text, next: Option[Box_Text] }
+
+      // Box[Int]: 2 words
+      record Box_Int \{ item: Int, next: Option[Box_Int] }
+
+      // single[Text]
+      fn single_Text(item: Text) -> Box_Text \{
+        Box_Text(item: item, next: none[Box_Text])
+      }
+
+      // single[Int]
+      fn single_Int(item: Int) -> Box_Int \{
+        Box_Int(item: item, next: none[Box_Int])
+      }
+
+      fn main() \{
+        var text: Text = single_Text("a\\n").item
+        if let b = single_Int(1).next \{
+          text = ""
+        }
+      }
+
+      """
+}
+
+test "parentheses are kept just where they're needed" {
+  kept = "(not true) == (1 - (2 - 3) < -(4 + 5) * --6) or not (true and false)"
+  expect output("fn main() \{ let a = {kept} }").contains("= {kept}\n")
+  expect output("fn main() \{ let a = ((1 * 2) - 3) - (-4) }").contains("= 1 * 2 - 3 - -4\n")
+}
+
+test "a copy never takes a name that's in use" {
+  text = output("""
+    fn f[T](value: T) \{}
+    fn f_Int() \{ print("1") }
+    fn f_Int_2() \{ print("2") }
+    fn main() \{ f(1); f_Int(); f_Int_2() }
+    """)
+
+  expect text.contains("  f_Int_3(1)\n  f_Int()\n  f_Int_2()\n")
+}

@@ -1,0 +1,35 @@
+// Chooses the name that each instance has in the output.
+import ./concrete { InstanceId, Program }
+
+// A longer name wouldn't be read, and the comment above each copy gives its combination in full.
+const max_names = 8
+const separators = ascii_set("[], .")
+
+// Plain definitions keep their names. `swap[Int, Text]` becomes `swap_Int_Text`, with a number
+// after it if that's taken.
+pub fn output_names(program: Program) -> List<Text> {
+  wishes = List.filled_by(program.instances.size, id => wish(program, id))
+  var taken = Set<Text>()
+  for id, name in wishes {
+    if not program.is_copy(id) { taken.add(name) }
+  }
+
+  var names = List<Text>(), last_numbers = Map<Text, Int>()
+  for id, wished in wishes {
+    var name = copy wished
+    while program.is_copy(id) and taken.has(name) {
+      edit number = last_numbers.get_or_insert(wished, 1)
+      number += 1
+      name = "{wished}_{number}"
+    }
+
+    taken.add(name)
+    names.push(name)
+  }
+
+  names
+}
+
+fn wish(program: Program, id: InstanceId) -> Text {
+  program.title(id, max_names).split_in(separators).filter(part => not part.is_empty()).join("_")
+}
