@@ -13,6 +13,7 @@ pub data Instance {
   definition: DefinitionId,  // For an open function, this is the case that was chosen.
   links: List<InstanceId> = [],  // What each of the definition's uses stands for in this copy.
   words: Size = 0,  // For a type, the size of its values, once the program has been measured.
+  merged_into: InstanceId? = none,  // If this is set, nothing links to this instance any more.
 }
 
 pub const main_id: InstanceId = 0
@@ -22,6 +23,10 @@ pub data Program {
   definitions: List<Definition>,
   combinations: List<Combination>,
   instances: List<Instance>,
+}
+
+pub fn Program.ids(self) -> List<InstanceId> {
+  List.filled_by(@instances.size, id => InstanceId(id))
 }
 
 pub fn Program.definition_of(self, id: InstanceId) -> read Definition {
@@ -34,7 +39,7 @@ pub fn Program.is_copy(self, id: InstanceId) -> Bool {
 }
 
 pub fn Program.is_in_output(self, id: InstanceId) -> Bool {
-  @definition_of(id).form is not :built_in(_)
+  @definition_of(id).form is not :built_in(_) and @instances[id].merged_into is none
 }
 
 // Returns the name as the author would write it.

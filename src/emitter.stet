@@ -17,10 +17,16 @@ type Writer {
 
 pub fn emit(program: Program) -> Text {
   names = naming.output_names(program)
-  var ids = List.filled_by(program.instances.size, id => InstanceId(id))
-  ids.retain(id => program.is_in_output(id))
+  var headings = program.ids().map(id => heading(program, id))
+  for id, instance in program.instances {
+    if instance.merged_into is some(survivor) {
+      headings[survivor].add("// also {program.title(id)}\n")
+    }
+  }
+
+  var ids = program.ids().filter(id => program.is_in_output(id))
   ids.sort_by(id => program.instances[id].definition)
-  ids.map(id => heading(program, id) + declaration(program, names, id)).join("\n")
+  ids.map(id => headings[id] + declaration(program, names, id)).join("\n")
 }
 
 fn heading(program: Program, id: InstanceId) -> Text {

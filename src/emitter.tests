@@ -51,3 +51,21 @@ test "a copy never takes a name that's in use" {
 
   expect text.contains("  f_Int_3(1)\n  f_Int()\n  f_Int_2()\n")
 }
+
+test "a merged record goes by its survivor's name and fields" {
+  expect output("""
+    record Meters \{ length: Int }
+    record Seconds \{ time: Int }
+    fn main() \{ let sum = Meters(length: 1).length + Seconds(time: 2).time }
+    """)
+    == """
+      // Meters: 1 word
+      // also Seconds
+      record Meters \{ length: Int }
+
+      fn main() \{
+        let sum: Int = Meters(length: 1).length + Meters(length: 2).length
+      }
+
+      """
+}

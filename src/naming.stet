@@ -8,7 +8,7 @@ const separators = ascii_set("[], .")
 // Plain definitions keep their names. `swap[Int, Text]` becomes `swap_Int_Text`, with a number
 // after it if that's taken.
 pub fn output_names(program: Program) -> List<Text> {
-  wishes = List.filled_by(program.instances.size, id => wish(program, id))
+  wishes = program.ids().map(id => wish(program, id))
   var taken = Set<Text>()
   for id, name in wishes {
     if not program.is_copy(id) { taken.add(name) }

@@ -1,0 +1,79 @@
+import ./compiler
+
+const library = """
+  record Meters \{ length: Int }
+  record Seconds \{ time: Int }
+  record Box[T] \{ item: T }
+  fn id[T](value: T) -> T \{ value }
+  fn need[T]() \{ let option = none[T] }
+  """
+
+// Lists each merge, as `merged=survivor`.
+fn merges(source: Str) -> Text {
+  program = compiler.compile("{source}\n{library}")
+  var found = List<Text>()
+  for id, instance in program.instances {
+    survivor = instance.merged_into else continue
+    found.push("{program.title(id)}={program.title(survivor)}")
+  }
+
+  found.sorted().join(" ")
+}
+
+test "copies for types with the same layout are merged" {
+  expect merges("fn main() \{ need[Meters](); need[Seconds]() }")
+    == "Option[Seconds]=Option[Meters] Seconds=Meters need[Seconds]=need[Meters]"
+}
+
+test "the same code isn't enough if the layouts differ" {
+  expect merges("fn main() \{ need[Int](); need[Bool](); need[Meters](); need[Box[Meters]]() }")
+    == ""
+  expect merges("""
+    record A \{ x: Int, y: Text } record B \{ x: Text, y: Int }
+    fn main() \{ need[A](); need[B]() }
+    """)
+    == ""
+}
+
+test "the same code and layouts aren't enough if the functions called differ" {
+  source = """
+    open fn unit[T]() -> Text
+    fn unit for Meters() -> Text \{ "m" }
+    fn unit for Seconds() -> Text \{ "s" }
+    fn inner[T]() \{ print(unit[T]()) }
+    fn outer[T]() \{ inner[T]() }
+    fn main() \{ outer[Meters](); outer[Seconds]() }
+    """
+
+  expect merges(source) == ""
+  expect merges(source.replace(`"s"`, `"m"`))
+    == "inner[Seconds]=inner[Meters] outer[Seconds]=outer[Meters] unit[Seconds]=unit[Meters]"
+}
+
+test "recursive records and functions are merged" {
+  expect merges("""
+    record List[T] \{ item: T, rest: Option[List[T]] }
+    fn walk[T](list: List[T]) \{ if let rest = list.rest \{ walk(rest) } }
+    fn main() \{
+      walk(List(item: Meters(length: 1), rest: none))
+      walk(List(item: Seconds(time: 1), rest: none))
+    }
+    """)
+    .ends_with("Seconds=Meters walk[Seconds]=walk[Meters]")
+}
+
+test "names and annotations don't matter, but which variable is read does" {
+  expect merges("""
+    fn f(a: Int, b: Int) -> Int \{ let c = a; c }
+    fn g(x: Int, y: Int) -> Int \{ var z: Int = x; (z) }
+    fn h(a: Int, b: Int) -> Int \{ let c = b; c }
+    fn main() \{ let n = f(1, 2) + g(1, 2) + h(1, 2) }
+    """)
+    == "g=f"
+}
+
+test "a plain definition survives a generic one" {
+  expect merges("fn same(n: Int) -> Int \{ n } fn main() \{ let n = id(1) + same(1) }")
+    == "id[Int]=same"
+  expect merges("fn again() \{ again() } fn main() \{ again() }") == "again=main"
+}
