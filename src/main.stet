@@ -7,6 +7,7 @@ import ./compiler
 import ./concrete { Program }
 import ./emitter
 import ./machine
+import ./report
 import ./stamper { Limits }
 
 const defaults = Limits {}
@@ -20,10 +21,11 @@ data Options {
 
 type Command =
   | build(file: cli.File, Build)  // write the program without generics
+  | report(file: cli.File)        // show which generic definitions cause the most growth
   | run(file: cli.File)           // compile the program, and run it
 
 data Build {
-  out: cli.File?,  // where to write it, in place of standard output
+  out: cli.File?,  // write it here, and print the report
 }
 
 type NameLimit = Int where 1 <= it <= checker.max_type_names
@@ -37,32 +39,19 @@ const refused: u8 = 1
 const unusable_file: u8 = 2
 const program_fault: u8 = 3
 
-fn file_failure(e: io.Error) -> Failure {
-  Failure { exit_code: unusable_file, message: "stamp: {e}" }
-}
-
-fn compile(file: cli.File, options: Options) -> Program {
-  source = io.read_text(file.path()) catch e { fail file_failure(e) }
+fn compile(file: cli.File, source: Str, options: Options) -> Program {
   limits = Limits { max_names: options.max_names, max_copies: options.max_copies }
   compiler.compile(source, limits) catch problem {
     fail Failure { exit_code: refused, message: problem.describe(file.text(), source) }
   }
 }
 
-fn build(file: cli.File, out: cli.File?, options: Options) {
-  program = compile(file, options)
-  {
-    if out is some(target) and io.is_same_file(file.path(), target.path()) {
-      fail Failure {
-        exit_code: unusable_file,
-        message: "stamp: the output would replace the source",
-      }
-    }
-
-    io.save_or_print(out?.path(), add => add(emitter.emit(program)))
-  } catch io.Error(e) {
-    fail file_failure(e)
+fn build(file: cli.File, out: cli.File?, program: Program) {
+  if out is some(target) and io.is_same_file(file.path(), target.path()) {
+    fail Failure { exit_code: unusable_file, message: "stamp: the output would replace the source" }
   }
+
+  io.save_or_print(out?.path(), add => add(emitter.emit(program)))
 }
 
 fn run(program: Program) {
@@ -75,17 +64,32 @@ fn run(program: Program) {
 }
 
 fn perform(options: Options) {
+  file = match options.command {
+    :build(named, _) | :report(named) | :run(named) => named
+  }
+
+  source = io.read_text(file.path())
+  program = compile(file, source, options)
   match options.command {
-    :build(file, Build { out }) => build(file, out, options)
-    :run(file) => run(compile(file, options))
+    :build(_, Build { out }) => {
+      build(file, out, program)
+      if out is not none { io.write_stdout(report.report(program, source)) }
+    }
+    :report(_) => io.write_stdout(report.report(program, source))
+    :run(_) => run(program)
   }
 }
 
 fn main() -> u8 {
   options = cli.read<Options>("stamp") catch e { return cli.report(e) }
-  perform(options) catch failure {
-    io.print_error(failure.message)
-    return failure.exit_code
+  perform(options) catch e {
+    match e {
+      io.Error(error) => return io.report(unusable_file, "stamp: {error}")
+      Failure(failure) => {
+        io.print_error(failure.message)
+        return failure.exit_code
+      }
+    }
   }
 
   0

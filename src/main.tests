@@ -74,3 +74,22 @@ test "build replaces neither its source, nor an earlier output when it fails" wi
     expect read_file("units.gen") == units
   })
 }
+
+// By hand: the records come to 9, the cases of `beats` to 27, `best` to 15 and main to 41.
+test "the report is printed by itself, or beside a build to a file" with scenarios {
+  with_tool(() => {
+    printed = CommandResult {
+      stdout: """
+        Definition  Line  Size  Copies  Merged  Kept  Growth
+        best[T]       13    15       3       1     2     +15
+        Pair[A, B]     6     3       3       2     1       0
+
+        Size: 92 as written, 128 with every copy, 94 after merging.
+
+        """,
+    }
+
+    expect run_command("report units.gen") == printed
+    expect run_command("build units.gen -o out.gen") == printed
+  })
+}
