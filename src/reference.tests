@@ -1,0 +1,157 @@
+// A slow interpreter for generic programs, which shares only the parser with the compiler. It makes
+// no copies and knows no types: a value carries its record's name, and an open function chooses its
+// case by its first argument.
+import ./parser
+import ./syntax { Declaration, Expression, Operator }
+
+type Value =
+  | unit
+  | int(Int)
+  | bool(Bool)
+  | text(Text)
+  | option(List<Value>)
+  | record(name: Text, fields: List<(Text, Value)>)
+
+type Variables = List<(Text, Value)>
+type Interpreter { declarations: read List<Declaration>, printed: List<Text> = [] }
+
+// Returns the lines that the program prints.
+pub fn interpret(source: Str) -> List<Text> {
+  declarations = parser.parse(source)
+  var interpreter = Interpreter { declarations }
+  _ = interpreter.call("main", [])
+  interpreter.printed
+}
+
+fn type_name(value: Value) -> Text {
+  match value {
+    :unit => "Unit"
+    :int(_) => "Int"
+    :bool(_) => "Bool"
+    :text(_) => "Text"
+    :option(_) => "Option"
+    :record(name, _) => name
+  }
+}
+
+fn Interpreter.call(edit self, name: Str, arguments: [Value]) -> Value {
+  match (name, arguments) {
+    ("to_text", [:int(number)]) => return :text("{number}")
+    ("print", [:text(line)]) => {
+      @printed.push(line)
+      return :unit
+    }
+    else => {}
+  }
+
+  declarations = @declarations
+  for declaration in declarations {
+    if declaration.name.text != name { continue }
+    body = match declaration.form {
+      :function(body) => body
+      :case_for(target, body) if target.text == type_name(arguments[0]) => body
+      else => continue
+    }
+
+    var variables = Variables()
+    for i, member in declaration.members { variables.push((member.name.text, arguments[i])) }
+    return @evaluate(body, edit variables)
+  }
+
+  panic("there's no function {name}")
+}
+
+fn position(variables: Variables, name: Str) -> Size {
+  variables.find_last_where(pair => pair.0 == name) else panic("there's no {name}")
+}
+
+fn Interpreter.evaluate(edit self, expression: Expression, edit variables: Variables) -> Value {
+  match expression.form {
+    :literal(:int(value)) => :int(value)
+    :literal(:bool(value)) => :bool(value)
+    :literal(:text(value)) => :text(value)
+    :variable(name) => variables[position(variables, name)].1
+    :call(function, arguments) => {
+      values = arguments.map(argument => @evaluate(argument, edit variables))
+      @call(function.name.text, values)
+    }
+    :construct(record, fields) => :record(
+      record.name.text,
+      fields.map(field => (copy field.0.text, @evaluate(field.1, edit variables))),
+    )
+    :field(record, name) => {
+      :record(_, fields) = @evaluate(record, edit variables) else panic("not a record")
+      fields[position(fields, name.text)].1
+    }
+    :absent(_) => :option([])
+    :present(item) => :option([@evaluate(item, edit variables)])
+    :operate(operator, operands) => {
+      var values: List<Value> = [@evaluate(operands[0], edit variables)]
+      if (operator, values[0]) is (:both, :bool(false)) | (:either, :bool(true)) {
+        return values[0]
+      }
+
+      for operand in operands[1..] { values.push(@evaluate(operand, edit variables)) }
+      operate(operator, values)
+    }
+    :branch(condition, then, otherwise) => {
+      is_true = @evaluate(condition, edit variables) == :bool(true)
+      @evaluate(if is_true { then } else { otherwise }, edit variables)
+    }
+    :unwrap(name, option, then, otherwise) => {
+      subject = @evaluate(option, edit variables)
+      :option([item]) = subject else return @evaluate(otherwise, edit variables)
+      variables.push((name.text, item))
+      value = @evaluate(then, edit variables)
+      _ = variables.pop()
+      value
+    }
+    :repeat(condition, body) => {
+      while @evaluate(condition, edit variables) == :bool(true) {
+        _ = @evaluate(body, edit variables)
+      }
+
+      :unit
+    }
+    :block(statements) => {
+      size = variables.size
+      var value = Value.unit
+      for statement in statements { value = @evaluate(statement, edit variables) }
+      variables.truncate(size)
+      value
+    }
+    :declare(name, _, _, initial) => {
+      value = @evaluate(initial, edit variables)
+      variables.push((name.text, value))
+      :unit
+    }
+    :assign(name, assigned) => {
+      value = @evaluate(assigned, edit variables)
+      at = position(variables, name.text)
+      variables[at].1 = value
+      :unit
+    }
+  }
+}
+
+fn operate(operator: Operator, values: [Value]) -> Value {
+  match (operator.symbol, values) {
+    ("and" | "or", [_, right]) => right
+    ("not", [:bool(a)]) => :bool(not a)
+    ("==", [a, b]) => :bool(a == b)
+    ("!=", [a, b]) => :bool(a != b)
+    ("<", [:int(a), :int(b)]) => :bool(a < b)
+    ("<=", [:int(a), :int(b)]) => :bool(a <= b)
+    (">", [:int(a), :int(b)]) => :bool(a > b)
+    (">=", [:int(a), :int(b)]) => :bool(a >= b)
+    ("<", [:text(a), :text(b)]) => :bool(a < b)
+    ("++", [:text(a), :text(b)]) => :text(a + b)
+    ("-", [:int(a)]) => :int(-a)
+    ("+", [:int(a), :int(b)]) => :int(a + b)
+    ("-", [:int(a), :int(b)]) => :int(a - b)
+    ("*", [:int(a), :int(b)]) => :int(a * b)
+    ("/", [:int(a), :int(b)]) => :int(a / b)
+    ("%", [:int(a), :int(b)]) => :int(a % b)
+    else => panic("no test uses {operator.symbol} on these values")
+  }
+}
