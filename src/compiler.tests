@@ -1,12 +1,14 @@
 // Holds whole programs to the rules in NOTES.md.
 import ./bytecode
 import ./emitter
+import ./generator
 import ./machine
 import ./reference
 import ./report
 
 const sorting: Str = embed "../examples/sorting.gen"
 const units: Str = embed "../examples/units.gen"
+const roomy = Limits { max_names: 1000 }
 
 fn printed_by(program: concrete.Program) -> List<Text> {
   var lines = List<Text>()
@@ -15,7 +17,7 @@ fn printed_by(program: concrete.Program) -> List<Text> {
 }
 
 fn expect_rules_to_hold(source: Str) {
-  program = compile(source)
+  program = compile(source, roomy)
   output = emitter.emit(program)
   recompiled = compile(output)
 
@@ -38,3 +40,64 @@ test "the rules hold for the examples" { expect_rules_to_hold(each(sorting, unit
 
 expect printed_by(compile(sorting))
   == ["1 2 3", `"apple" "fig" "pear"`, "7 19 40", "1066 1999 2024", `(1, "z") (2, "a") (2, "b")`]
+
+test "the rules hold for generated programs" (seed: u32) {
+  expect_rules_to_hold(generator.sample(seed).source)
+}
+
+// Finds the needed combinations of the generated functions by replacing T and U in text.
+fn needed_calls(calls: [List<Text>]) -> Set<Text> {
+  var needed = Set<Text>(), pending = copy calls[calls.size - 1]
+  while pending.pop() is some(call) {
+    if needed.has(call) { continue }
+    needed.add(call)
+
+    arguments = call[3..call.size - 1]
+    comma = in_order(arguments.size).first_where(
+      at => arguments[at] == ',' and arguments[..at].count("[") == arguments[..at].count("]")
+    ) else panic("there are two type arguments")
+    (t, u) = (arguments[..comma], arguments[comma + 2..])
+    for inner in calls[call[1] - '0'] {
+      marked =
+        inner.replace("T,", "1!,").replace("T]", "1!]").replace("U,", "2!,").replace("U]", "2!]")
+      pending.push(marked.replace("1!", t).replace("2!", u))
+    }
+  }
+
+  needed
+}
+
+fn in_order(count: Size) -> List<Int> { List.filled_by(count, at => at) }
+
+test "exactly the needed combinations are created, once each" (seed: u32) {
+  sample = generator.sample(seed)
+  program = compile(sample.source, roomy)
+  titles = program.ids().map(id => program.title(id))
+  expect Set.of(titles).size == titles.size
+  expect Set.of(titles.filter(title => title.starts_with("f"))) == needed_calls(sample.calls)
+}
+
+test "generated programs have functions that merge and functions that don't" {
+  var merged = 0, kept = 0
+  for seed in 0..20 {
+    program = compile(generator.sample(seed).source, roomy)
+    for id in program.ids().filter(id => program.title(id).starts_with("f")) {
+      if program.is_in_output(id) { kept += 1 } else { merged += 1 }
+    }
+  }
+
+  expect merged > 50 and kept > 50
+}
+
+test "damaged source is refused, or compiled to a valid program" (position: u16, byte: u8?) {
+  var bytes = copy sorting.bytes
+  at = Int(position) % bytes.size
+  if byte is some(value) { bytes[at] = value } else { _ = bytes.remove(at) }
+  source = bytes.utf8_lossy()
+  program = compile(source) catch problem {
+    expect problem.describe("t", source).starts_with("t:")
+    return
+  }
+
+  _ = compile(emitter.emit(program))
+}
