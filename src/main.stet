@@ -28,7 +28,8 @@ data Build {
   out: cli.File?,  // write it here, and print the report
 }
 
-type NameLimit = Int where 1 <= it <= checker.max_type_names
+// The output has to pass the checker too, and `some` adds one name to a type.
+type NameLimit = Int where 1 <= it < checker.max_type_names
 
 Options is cli.Cli { command as "COMMAND" }
 Build is cli.Cli { out as "-o --out" }
