@@ -25,8 +25,23 @@ type Stamper {
   causes: List<Cause?> = [],  // One for each instance. Only main has none.
   copy_count: Int = 0,
 }
+  claim @instances.size == @needed.keys.size
+  claim every id, instance in @instances { instance.combination == @needed.keys[id] }
 
 pub fn stamp(program: generic.Program, limits: Limits) -> concrete.Program {
+  // No combination has two ids, and no id has two instances.
+  claim if succeeds {
+    every i, a in result.combinations {
+      every j in 0..i { a != result.combinations[j] }
+    }
+  }
+
+  claim if succeeds {
+    every i, a in result.instances {
+      every j in 0..i { a.combination != result.instances[j].combination }
+    }
+  }
+
   var stamper = Stamper {
     definitions: program.definitions,
     limits,
