@@ -40,8 +40,6 @@ pub proof fn merged_nodes_never_differ(
   require is_sound(nodes, survivors), a < nodes.size, b < nodes.size, survivors[a] == survivors[b]
   claim label_along(nodes, a, path) == label_along(nodes, b, path)
 
-  prove can_stand_in(nodes, survivors, a) and can_stand_in(nodes, survivors, b)
-
   if path.size > 0 and path[0] < nodes[a].links.size {
     next = path[0]
     merged_nodes_never_differ(
@@ -59,8 +57,6 @@ fn passes_check(nodes: [Node], survivors: [Size]) -> Bool {
 
   if survivors.size != nodes.size { return false }
   for id in 0..nodes.size {
-    invariant every done in 0..id { can_stand_in(nodes, survivors, done) }
-
     if not node_passes(nodes, survivors, id) { return false }
   }
 

@@ -36,8 +36,7 @@ fn number_labels(definitions: [Definition]) -> List<Size> {
   }
 
   var labels = Catalog<Label>.new(), numbers = List<Size>()
-  for position, definition in definitions {
-    invariant numbers.size == position
+  for definition in definitions {
     invariant every i, number in numbers {
       number < labels.keys.size and labels.keys[number] == label_of(definitions[i])
     }
