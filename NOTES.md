@@ -18,3 +18,23 @@
    When all of those agree, they are merged.
 5. Endlessly growing types stop at a limit, and I'm shown the chain that's responsible.
 6. The report's numbers describe the program that I got.
+
+## Other rules that a user would notice
+- Every body is type-checked, even one that main doesn't need. A missing case, a growing type or a
+  record that contains itself is only refused if main needs it.
+- Code that can never run still counts as needed, as in an `if false`.
+- A type that's only named as a type argument, and never holds a value, gets no copy.
+- `Option[T]` stays built in, since it's one pointer whatever T is. Each Option that's needed, and
+  each use of an open function for a new type, counts toward `--max-copies`.
+- Of merged copies, one from a plain definition survives if there is one, and otherwise the first
+  that was found. The report charges the survivor's definition, so another's growth can be negative.
+- A plain definition keeps its name. A copy is named like `swap_Int_Text`, with a number added if
+  that's taken.
+- A chain shows each place in the source at most three times, and always shows its last step.
+- Compiling stops at the first mistake. `build` then leaves its output file alone, and it never
+  replaces its source.
+- Overflow, division by zero and a full stack stop a running program. The message names no function,
+  since merging may have replaced it. Division rounds toward zero, and texts compare by their bytes.
+- These fixed limits keep the compiler and the runtime from crashing: 1,000 levels of nesting (each
+  operator in a row counts as one), 1,000 names in a type inside a body, 2^20 words in a value, and
+  1,000,000 calls or 2^24 words on the stack.
