@@ -52,6 +52,16 @@ test "a copy never takes a name that's in use" {
   expect text.contains("  f_Int_3(1)\n  f_Int()\n  f_Int_2()\n")
 }
 
+test "copies whose names would be spelled alike are numbered" {
+  text = output("""
+    fn f[A, B](a: A, b: B) \{}
+    fn f_Int[T](value: T) \{}
+    fn main() \{ f(1, true); f_Int(true) }
+    """)
+
+  expect text.contains("  f_Int_Bool(1, true)\n  f_Int_Bool_2(true)\n")
+}
+
 test "a merged record goes by its survivor's name and fields" {
   expect output("""
     record Meters \{ length: Int }
