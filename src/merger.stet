@@ -1,6 +1,6 @@
 // Merges the instances that have the same code and layouts, and call the same functions.
 import ./catalog { Catalog }
-import ./concrete { InstanceId, Program }
+import ./concrete { Instance, InstanceId, Program }
 import ./folding
 import ./generic { BuiltIn, Code, Definition }
 import ./refinement { Node }
@@ -26,54 +26,81 @@ spec fn has_same_code(a: Definition, b: Definition) -> Bool {
   }
 }
 
-// Returns a number for each definition's label.
-fn number_labels(definitions: [Definition]) -> List<Size> {
-  claim result.size == definitions.size
+// Returns a number for each key. Different keys get different numbers.
+fn number<K: Key + Copy + Owned>(keys: [K]) -> List<Size> {
+  claim result.size == keys.size
   claim every i in 0..result.size {
     every j in 0..result.size {
-      if result[i] == result[j] { has_same_code(definitions[i], definitions[j]) }
+      if result[i] == result[j] { keys[i] == keys[j] }
     }
   }
 
-  var labels = Catalog<Label>.new(), numbers = List<Size>()
-  for definition in definitions {
-    invariant every i, number in numbers {
-      number < labels.keys.size and labels.keys[number] == label_of(definitions[i])
-    }
+  var known = Catalog<K>.new(), numbers = List<Size>()
+  for key in keys {
+    invariant every i, id in numbers { id < known.keys.size and known.keys[id] == keys[i] }
 
-    numbers.push(labels.add(label_of(definition)))
+    numbers.push(known.add(key))
   }
 
   numbers
 }
 
-pub fn merge(edit program: Program) {
-  require program.instances.all(instance => instance.merged_into is none)
+fn nodes_of(program: Program) -> List<Node> {
+  claim result.size == program.instances.size
+  claim every id, node in result { node.links == program.instances[id].links }
+  claim every i, a in program.instances {
+    every j, b in program.instances {
+      if result[i].label == result[j].label { are_alike(program.definitions, a, b) }
+    }
+  }
 
-  // An instance is only replaced by one that stays, has the same code, and links to the same types
-  // and functions.
-  claim every instance in program.instances {
+  codes = number(program.definitions.map(definition => label_of(definition)))
+  labels = number(program.instances.map(instance => (codes[instance.definition], instance.words)))
+  List.filled_by(labels.size, id => Node { label: labels[id], links: program.instances[id].links })
+}
+
+spec fn are_alike(definitions: [Definition], a: Instance, b: Instance) -> Bool {
+  a.words == b.words
+    and a.definition < definitions.size
+    and b.definition < definitions.size
+    and has_same_code(definitions[a.definition], definitions[b.definition])
+}
+
+// An instance is only replaced by one that stays, has the same code and size, and links to the same
+// types and functions.
+pub spec fn only_equals_are_merged(program: Program) -> Bool {
+  every instance in program.instances {
     if instance.merged_into is some(id) {
       id < program.instances.size
         and program.instances[id].merged_into is none
         and program.instances[id].links == instance.links
-        and has_same_code(program.definition_of(id), program.definitions[instance.definition])
+        and are_alike(program.definitions, program.instances[id], instance)
     }
   }
+}
 
-  // Each instance keeps its code, and each link leads to what it did before, or to its survivor.
+// Each link leads to what it did before, or to that one's survivor, and nothing else has changed.
+pub spec fn is_relinked(before: Instance, after: Instance, instances: [Instance]) -> Bool {
+  after.combination == before.combination
+    and after.definition == before.definition
+    and after.words == before.words
+    and after.links.size == before.links.size
+    and every k, link in before.links {
+      link < instances.size and after.links[k] == (instances[link].merged_into else link)
+    }
+}
+
+pub fn merge(edit program: Program) {
+  require program.instances.all(instance => instance.merged_into is none)
+  claim only_equals_are_merged(program)
+  claim identical(program.definitions, (old program).definitions)
+  claim program.combinations == (old program).combinations
   claim program.instances.size == (old program).instances.size
   claim every id, before in (old program).instances {
-    program.instances[id].definition == before.definition
-      and program.instances[id].links
-        == before.links.map(link => program.instances[link].merged_into else link)
+    is_relinked(before, program.instances[id], program.instances)
   }
 
-  label_ids = number_labels(program.definitions)
-  nodes = program.instances.map(instance => Node {
-    label: label_ids[instance.definition],
-    links: instance.links,
-  })
+  nodes = nodes_of(program)
 
   // Plain definitions survive first, and main first of all, so that a generic one is only charged
   // for code that wouldn't be there without it.
@@ -83,6 +110,8 @@ pub fn merge(edit program: Program) {
     invariant program.instances.size == nodes.size
     invariant every i, each in program.instances {
       each.definition == (old program).instances[i].definition
+        and each.combination == (old program).instances[i].combination
+        and each.words == (old program).instances[i].words
         and each.links
           == (if i < id { nodes[i].links.map(link => survivors[link]) } else { nodes[i].links })
         and each.merged_into
