@@ -1,7 +1,8 @@
 // Starts at main, and makes a concrete copy of each definition for each combination that's needed.
 import ./catalog { Catalog }
-import ./concrete { Combination, CombinationId, Instance, InstanceId, names_in_a_message }
-import ./generic { BuiltIn, Definition, DefinitionId, Term }
+import ./combinations { Combinations }
+import ./concrete { CombinationId, Instance, InstanceId, names_in_a_message }
+import ./generic { BuiltIn, Definition, DefinitionId }
 import ./problem { Problem, Step }
 
 pub data Limits {
@@ -18,8 +19,7 @@ type Cause { needed_by: InstanceId, at: Size }
 type Stamper {
   definitions: read List<Definition>,
   limits: Limits,
-  combinations: Catalog<Combination>,
-  name_counts: List<Int> = [],     // One for each combination.
+  combinations: Combinations,
   needed: Catalog<CombinationId>,  // This gives each instance its id.
   instances: List<Instance> = [],
   causes: List<Cause?> = [],  // One for each instance. Only main has none.
@@ -45,11 +45,11 @@ pub fn stamp(program: generic.Program, limits: Limits) -> concrete.Program {
   var stamper = Stamper {
     definitions: program.definitions,
     limits,
-    combinations: Catalog.new(),
+    combinations: Combinations.new(),
     needed: Catalog.new(),
   }
 
-  main = stamper.combine(:applied(find_main(program), []), [])
+  main = stamper.combinations.combine(:applied(find_main(program), []), [])
 
   // Taking the newest first follows a growing type straight to the limit. Taking the oldest would
   // make every smaller copy first, and there may be exponentially many.
@@ -62,7 +62,7 @@ pub fn stamp(program: generic.Program, limits: Limits) -> concrete.Program {
 
   concrete.Program {
     definitions: program.definitions,
-    combinations: stamper.combinations.keys,
+    combinations: stamper.combinations.catalog.keys,
     instances: stamper.instances,
   }
 }
@@ -80,38 +80,25 @@ fn find_main(program: generic.Program) -> DefinitionId {
   id
 }
 
-// Returns the combination that a term stands for, given those of its parameters.
-fn Stamper.combine(edit self, term: Term, bindings: [CombinationId]) -> CombinationId {
-  match term {
-    :parameter(position) => bindings[position]
-    :applied(definition, terms) => {
-      var arguments = List<CombinationId>()
-      for argument in terms { arguments.push(@combine(argument, bindings)) }
-      id = @combinations.add(Combination { definition, arguments })
-      if id == @name_counts.size {
-        @name_counts.push(1 + arguments.sum(argument => @name_counts[argument]))
-      }
-
-      id
-    }
-  }
-}
-
 // Returns the combination's instance. A new one isn't linked yet.
 fn Stamper.need(edit self, combination: CombinationId, cause: Cause?) -> InstanceId {
   id = @needed.add(combination)
   if id < @instances.size { return id }
 
-  @instances.push(Instance { combination, definition: @combinations.keys[combination].definition })
+  @instances.push(Instance {
+    combination,
+    definition: @combinations.catalog.keys[combination].definition,
+  })
+
   @causes.push(cause)
-  if @name_counts[combination] > @limits.max_names {
+  if @combinations.name_counts[combination] > @limits.max_names {
     fail @problem(
       id,
       "types keep growing: one combination has over {@limits.max_names} names (--max-names)",
     )
   }
 
-  if not @combinations.keys[combination].arguments.is_empty() { @copy_count += 1 }
+  if not @combinations.catalog.keys[combination].arguments.is_empty() { @copy_count += 1 }
   if @copy_count > @limits.max_copies {
     fail @problem(
       id,
@@ -130,19 +117,20 @@ fn Stamper.link(edit self, id: InstanceId) {
   for use in definition.uses {
     // A built-in type isn't in the source, so what it needs is blamed on the place that named it.
     at = if definition.form is :built_in(_) { @place(id) } else { use.at }
-    link = @need(@combine(use.term, bindings), Cause { needed_by: id, at })
+    combination = @combinations.combine(use.term, bindings)
+    link = @need(combination, Cause { needed_by: id, at })
     @instances[id].links.push(link)
   }
 }
 
 // Returns the definition to copy, and what its type parameters stand for.
 fn Stamper.choose_definition(self, id: InstanceId) -> (DefinitionId, List<CombinationId>) {
-  combination = @combinations.keys[@instances[id].combination]
+  combination = @combinations.catalog.keys[@instances[id].combination]
   definition = @definitions[combination.definition]
   :open_function(cases) =
     definition.form else return (combination.definition, combination.arguments)
 
-  target = @combinations.keys[combination.arguments[0]]
+  target = @combinations.catalog.keys[combination.arguments[0]]
   case = cases.get(target.definition) else fail @problem(
     id,
     "`{definition.name}` has no case for `{@definitions[target.definition].name}`",
@@ -156,7 +144,12 @@ fn Stamper.place(self, id: InstanceId) -> Size {
 }
 
 fn Stamper.title(self, id: InstanceId) -> Text {
-  concrete.title(@definitions, @combinations.keys, @instances[id].combination, names_in_a_message)
+  concrete.title(
+    @definitions,
+    @combinations.catalog.keys,
+    @instances[id].combination,
+    names_in_a_message,
+  )
 }
 
 // Returns a problem with an instance, along with the chain of needs from main to it.
