@@ -1,8 +1,11 @@
 // Starts at main, and makes a concrete copy of each definition for each combination that's needed.
+part proofs/stamper
+
 import ./catalog { Catalog }
 import ./combinations { Combinations }
-import ./concrete { CombinationId, Instance, InstanceId, names_in_a_message }
-import ./generic { BuiltIn, Definition, DefinitionId }
+import ./concrete { Combination, CombinationId, Instance, InstanceId, names_in_a_message }
+import ./generic { BuiltIn, Definition, DefinitionId, Term, Use }
+import ./needs
 import ./problem { Problem, Step }
 
 pub data Limits {
@@ -28,18 +31,49 @@ type Stamper {
   claim @instances.size == @needed.keys.size
   claim every id, instance in @instances { instance.combination == @needed.keys[id] }
 
+// No combination has two ids, and no id has two instances.
+pub spec fn has_no_duplicates(program: concrete.Program) -> Bool {
+  (every i, a in program.combinations {
+    every j in 0..i { a != program.combinations[j] }
+  })
+    and every i, a in program.instances {
+      every j in 0..i { a.combination != program.instances[j].combination }
+    }
+}
+
+pub spec fn combinations_made(program: concrete.Program) -> [CombinationId] {
+  program.instances.map(instance => instance.combination)
+}
+
+pub spec fn starts_at_main(source: generic.Program, program: concrete.Program) -> Bool {
+  source.ids.get("main") is some(main)
+    and program.instances.get(concrete.main_id) is some(first)
+    and needs.stands_for(program.combinations, :applied(main, []), [], first.combination)
+}
+
+pub spec fn is_within(limits: Limits, all: [Combination], made: [CombinationId]) -> Bool {
+  needs.has_arguments_first(all)
+    and made.count(id => needs.has_arguments(all, id)) <= limits.max_copies
+    and every id in made {
+      id < all.size and needs.count_names(all)[id] <= limits.max_names
+    }
+}
+
 pub fn stamp(program: generic.Program, limits: Limits) -> concrete.Program {
-  // No combination has two ids, and no id has two instances.
+  claim if succeeds { identical(result.definitions, program.definitions) }
+  claim if succeeds { has_no_duplicates(result) }
+
+  // Main is made, and so is all that it needs, and nothing else.
+  claim if succeeds { starts_at_main(program, result) }
   claim if succeeds {
-    every i, a in result.combinations {
-      every j in 0..i { a != result.combinations[j] }
+    every instance in result.instances {
+      needs.is_linked(result.definitions, result.combinations, combinations_made(result), instance)
     }
   }
 
+  claim if succeeds { needs.are_all_reached(result.instances) }
   claim if succeeds {
-    every i, a in result.instances {
-      every j in 0..i { a.combination != result.instances[j].combination }
-    }
+    is_within(limits, result.combinations, combinations_made(result))
   }
 
   var stamper = Stamper {
@@ -49,21 +83,53 @@ pub fn stamp(program: generic.Program, limits: Limits) -> concrete.Program {
     needed: Catalog.new(),
   }
 
-  main = stamper.combinations.combine(:applied(find_main(program), []), [])
+  main_term = Term.applied(find_main(program), [])
+  main = stamper.combinations.combine(main_term, [])
+  spec at_first = stamper.all()
 
   // Taking the newest first follows a growing type straight to the limit. Taking the oldest would
   // make every smaller copy first, and there may be exponentially many.
   var pending: List<InstanceId> = [stamper.need(main, none)]
   while pending.pop() is some(id) {
+    invariant identical(stamper.definitions, program.definitions) and stamper.limits == limits
+    invariant at_first.is_prefix_of(stamper.all()) and stamper.needed.keys.get(0) == main
+    invariant stamper.is_within_limits()
+    invariant needs.are_all_reached(stamper.instances)
+    invariant stamper.has_only_left(pending)
+
+    spec before = stamper
+    spec rest = pending
+    prove before.has_only_left(rest + [id])
     known = stamper.instances.size
     stamper.link(id)
-    for added in reverse known..stamper.instances.size { pending.push(added) }
+    push_in_reverse(edit pending, known, stamper.instances.size)
+    proof link_keeps_the_rest(before, stamper, id, rest, pending)
+    proof link_reaches_what_it_adds(before, stamper, id)
   }
 
+  proof needs.still_stands_for(at_first, stamper.all(), main_term, [], main)
+  prove stamper.instances.map(instance => instance.combination) == stamper.needed.keys
   concrete.Program {
     definitions: program.definitions,
     combinations: stamper.combinations.catalog.keys,
     instances: stamper.instances,
+  }
+}
+
+fn push_in_reverse(edit pending: List<InstanceId>, start: Size, end: Size) {
+  require start <= end
+  claim (old pending).is_prefix_of(pending) and pending.size == (old pending).size + end - start
+  claim every at in (old pending).size..pending.size {
+    pending[at] == start + pending.size - 1 - at
+  }
+
+  for id in reverse start..end {
+    invariant (old pending).is_prefix_of(pending) and pending.size == (old pending).size + end - id
+    invariant every at in (old pending).size..pending.size {
+      pending[at] == end - 1 - (at - (old pending).size)
+    }
+
+    pending.push(id)
   }
 }
 
@@ -82,6 +148,20 @@ fn find_main(program: generic.Program) -> DefinitionId {
 
 // Returns the combination's instance. A new one isn't linked yet.
 fn Stamper.need(edit self, combination: CombinationId, cause: Cause?) -> InstanceId {
+  claim @has_grown_from(old self) and identical(@combinations, old @combinations)
+  claim (old @instances).is_prefix_of(@instances)
+  claim if succeeds {
+    result < @instances.size and @needed.keys[result] == combination
+  }
+
+  claim if succeeds {
+    every id in old @instances.size..@instances.size {
+      id == result and @instances[id].links.is_empty()
+    }
+  }
+
+  claim if succeeds and (old self).is_within_limits() { @is_within_limits() }
+
   id = @needed.add(combination)
   if id < @instances.size { return id }
 
@@ -109,22 +189,88 @@ fn Stamper.need(edit self, combination: CombinationId, cause: Cause?) -> Instanc
   id
 }
 
+// Returns the instance that a term stands for, given the combinations of its parameters.
+fn Stamper.need_term(edit self, term: Term, bindings: [CombinationId], cause: Cause) -> InstanceId {
+  claim @has_grown_from(old self) and (old @instances).is_prefix_of(@instances)
+  claim if succeeds {
+    result < @instances.size and needs.stands_for(@all(), term, bindings, @needed.keys[result])
+  }
+
+  claim if succeeds {
+    every id in old @instances.size..@instances.size {
+      id == result and @instances[id].links.is_empty()
+    }
+  }
+
+  claim if succeeds and (old self).is_within_limits() { @is_within_limits() }
+
+  combination = @combinations.combine(term, bindings)
+  proof only_instances_count(old self, self)
+  @need(combination, cause)
+}
+
 fn Stamper.link(edit self, id: InstanceId) {
+  proved require id < @instances.size and @instances[id].links.is_empty()
+  claim if succeeds { @has_linked(old self, id) }
+  claim if succeeds and (old self).is_within_limits() { @is_within_limits() }
+
   (definition_id, bindings) = @choose_definition(id)
   @instances[id].definition = definition_id
+  links = @need_uses(id, definition_id, bindings)
+  @instances[id].links = links
+  prove needs.template_of(@definitions, @all(), @instances[id].combination)
+    == needs.template_of(@definitions, (old self).all(), @instances[id].combination)
+  prove @is_linked(id)
+}
+
+// Returns an instance for each use in the definition that `user` copies.
+fn Stamper.need_uses(
+  edit self,
+  user: InstanceId,
+  definition_id: DefinitionId,
+  bindings: [CombinationId],
+) -> List<InstanceId> {
+  claim if succeeds {
+    @has_grown_from(old self) and (old @instances).is_prefix_of(@instances)
+  }
+
+  claim if succeeds {
+    definition_id < @definitions.size
+      and result.size == @definitions[definition_id].uses.size
+      and @are_links_for(@definitions[definition_id].uses, bindings, result)
+  }
+
+  claim if succeeds { @has_added_only(old @instances.size, result) }
+  claim if succeeds and (old self).is_within_limits() { @is_within_limits() }
+
   definitions = @definitions
   definition = definitions[definition_id]
-  for use in definition.uses {
+  var links = List<InstanceId>()
+  for position, use in definition.uses {
+    invariant @has_grown_from(old self) and (old @instances).is_prefix_of(@instances)
+    invariant links.size == position and @are_links_for(definition.uses, bindings, links)
+    invariant @has_added_only(old @instances.size, links)
+    invariant if (old self).is_within_limits() { @is_within_limits() }
+
     // A built-in type isn't in the source, so what it needs is blamed on the place that named it.
-    at = if definition.form is :built_in(_) { @place(id) } else { use.at }
-    combination = @combinations.combine(use.term, bindings)
-    link = @need(combination, Cause { needed_by: id, at })
-    @instances[id].links.push(link)
+    at = if definition.form is :built_in(_) { @place(user) } else { use.at }
+    spec before = self
+    link = @need_term(use.term, bindings, Cause { needed_by: user, at })
+    proof links_stay_right(before, self, definition.uses, bindings, links)
+    links.push(link)
   }
+
+  links
 }
 
 // Returns the definition to copy, and what its type parameters stand for.
 fn Stamper.choose_definition(self, id: InstanceId) -> (DefinitionId, List<CombinationId>) {
+  claim if succeeds {
+    needs.template_of(@definitions, @all(), @instances[id].combination) is some((chosen, bindings))
+      and result.0 == chosen
+      and result.1 == bindings
+  }
+
   combination = @combinations.catalog.keys[@instances[id].combination]
   definition = @definitions[combination.definition]
   :open_function(cases) =
