@@ -1,14 +1,86 @@
 // The compiler's passes, in order.
+part proofs/compiler
+
 import ./checker
-import ./concrete
+import ./concrete { Instance }
+import ./generic
 import ./layout
 import ./merger
+import ./needs
 import ./parser
 import ./stamper { Limits }
 
 pub fn compile(source: Str, limits: Limits = Limits {}) -> concrete.Program {
-  var program = stamper.stamp(checker.check(parser.parse(source)), limits)
+  claim if succeeds {
+    keeps_the_rules(checker.check(parser.parse(source)), limits, result)
+  }
+
+  specialize(checker.check(parser.parse(source)), limits)
+}
+
+fn specialize(checked: generic.Program, limits: Limits) -> concrete.Program {
+  claim if succeeds { keeps_the_rules(checked, limits, result) }
+
+  var program = stamper.stamp(checked, limits)
+  spec stamped = program
   layout.measure(edit program)
+  spec measured = program
+  proof measuring_keeps_links(stamped, measured)
   merger.merge(edit program)
+  proof merging_keeps_sizes(measured, program)
+  proof merging_keeps_links(measured, program)
+  proof merging_keeps_needs(measured, program)
+  prove stamper.combinations_made(program) == stamper.combinations_made(measured)
   program
+}
+
+// All that's proved of the program that's written, run and reported on.
+spec fn keeps_the_rules(
+  checked: generic.Program,
+  limits: Limits,
+  program: concrete.Program,
+) -> Bool {
+  identical(program.definitions, checked.definitions)
+    and stamper.starts_at_main(checked, program)
+    and program.instances[concrete.main_id].merged_into is none
+    and stamper.has_no_duplicates(program)
+    and has_only_what_is_needed(program)
+    and stamper.is_within(limits, program.combinations, stamper.combinations_made(program))
+    and layout.is_measured(program)
+    and merger.only_equals_are_merged(program)
+    and every instance in program.instances { has_right_links(program, instance) }
+}
+
+// The instance copies the right definition. Each use leads to the instance of the right
+// combination, or to the one that it was merged into.
+spec fn has_right_links(program: concrete.Program, instance: Instance) -> Bool {
+  needs.template_of(program.definitions, program.combinations, instance.combination)
+      is some((definition, bindings))
+    and instance.definition == definition
+    and definition < program.definitions.size
+    and instance.links.size == program.definitions[definition].uses.size
+    and every k, use in program.definitions[definition].uses {
+      any id, target in program.instances {
+        instance.links[k] == (target.merged_into else id)
+          and needs.stands_for(program.combinations, use.term, bindings, target.combination)
+      }
+    }
+}
+
+// Each instance but main is used by an earlier one, so a chain of uses leads to it from main.
+spec fn has_only_what_is_needed(program: concrete.Program) -> Bool {
+  every id in 1..program.instances.size {
+    any user in 0..id {
+      has_use_for(program, program.instances[user], program.instances[id])
+    }
+  }
+}
+
+spec fn has_use_for(program: concrete.Program, user: Instance, used: Instance) -> Bool {
+  needs.template_of(program.definitions, program.combinations, user.combination)
+      is some((id, bindings))
+    and program.definitions.get(id) is some(definition)
+    and any use in definition.uses {
+      needs.stands_for(program.combinations, use.term, bindings, used.combination)
+    }
 }

@@ -85,10 +85,20 @@ fn node_passes(nodes: [Node], survivors: [Size], id: Size) -> Bool {
 // That has to list every node.
 pub fn fold(nodes: [Node], preference: [Size]) -> List<Size> {
   claim is_sound(nodes, result)
+  claim if preference.first() is some(favorite) { result.get(favorite) == favorite }
 
   classes = refinement.classes(nodes)
   var first = Map<Size, Size>()
-  for id in preference { _ = first.get_or_insert(classes[id], id) }
+  for at, id in preference {
+    invariant if at == 0 {
+      first.is_empty()
+    } else {
+      preference[0] < classes.size and first.get(classes[preference[0]]) == preference[0]
+    }
+
+    _ = first.get_or_insert(classes[id], id)
+  }
+
   survivors = classes.map(class => first.get(class) else panic("every node has a preference"))
   if not passes_check(nodes, survivors) { panic("refinement merged two nodes that differ") }
   survivors

@@ -19,7 +19,7 @@ spec fn has_right_size(form: Form, links: [InstanceId], sizes: [Size], words: In
   }
 }
 
-spec fn fits(program: Program, sizes: [Size], id: Int) -> Bool {
+pub spec fn fits(program: Program, sizes: [Size], id: Int) -> Bool {
   0 <= id < program.instances.size == sizes.size
     and program.instances[id].definition < program.definitions.size
     and has_right_size(

@@ -40,6 +40,19 @@ const refused: u8 = 1
 const unusable_file: u8 = 2
 const program_fault: u8 = 3
 
+// What's written, run and reported on is just what `compile` returned, so its claim covers them.
+claim before emitter.emit(program) {
+  last compiler.compile returned made and identical(made, program)
+}
+
+claim before bytecode.lower(program) {
+  last compiler.compile returned made and identical(made, program)
+}
+
+claim before report.report(program, _) {
+  last compiler.compile returned made and identical(made, program)
+}
+
 fn compile(file: cli.File, source: Str, options: Options) -> Program {
   limits = Limits { max_names: options.max_names, max_copies: options.max_copies }
   compiler.compile(source, limits) catch problem {
@@ -65,6 +78,10 @@ fn run(program: Program) {
 }
 
 fn perform(options: Options) {
+  claim before compiler.compile(_, limits) {
+    limits.max_names == options.max_names and limits.max_copies == options.max_copies
+  }
+
   file = match options.command {
     :build(named, _) | :report(named) | :run(named) => named
   }

@@ -93,6 +93,14 @@ pub spec fn is_relinked(before: Instance, after: Instance, instances: [Instance]
 pub fn merge(edit program: Program) {
   require program.instances.all(instance => instance.merged_into is none)
   claim only_equals_are_merged(program)
+
+  // Main, which is first and plain, always survives.
+  claim if program.instances.first() is some(main)
+      and program.definitions.get(main.definition) is some(definition)
+      and definition.type_parameters.is_empty() {
+    main.merged_into is none
+  }
+
   claim identical(program.definitions, (old program).definitions)
   claim program.combinations == (old program).combinations
   claim program.instances.size == (old program).instances.size
@@ -101,11 +109,7 @@ pub fn merge(edit program: Program) {
   }
 
   nodes = nodes_of(program)
-
-  // Plain definitions survive first, and main first of all, so that a generic one is only charged
-  // for code that wouldn't be there without it.
-  preference = program.ids().sorted_by(id => program.definition_of(id).is_generic())
-  survivors = folding.fold(nodes, preference)
+  survivors = folding.fold(nodes, preference(program))
   for id, survivor in survivors {
     invariant program.instances.size == nodes.size
     invariant every i, each in program.instances {
@@ -122,4 +126,18 @@ pub fn merge(edit program: Program) {
     instance.links = instance.links.map(link => survivors[link])
     if survivor != id { instance.merged_into = survivor }
   }
+}
+
+// Plain definitions survive first, and main first of all, so that a generic one is only charged for
+// code that wouldn't be there without it.
+fn preference(program: Program) -> List<InstanceId> {
+  claim if program.instances.first() is some(main)
+      and program.definitions.get(main.definition) is some(definition)
+      and definition.type_parameters.is_empty() {
+    result.first() == 0
+  }
+
+  ids = program.ids()
+  plain = ids.filter(id => not program.definition_of(id).is_generic())
+  plain + ids.filter(id => program.definition_of(id).is_generic())
 }

@@ -49,6 +49,8 @@ pub spec fn starts_at_main(source: generic.Program, program: concrete.Program) -
   source.ids.get("main") is some(main)
     and program.instances.get(concrete.main_id) is some(first)
     and needs.stands_for(program.combinations, :applied(main, []), [], first.combination)
+    and program.definitions.get(first.definition) is some(definition)
+    and definition.type_parameters.is_empty()
 }
 
 pub spec fn is_within(limits: Limits, all: [Combination], made: [CombinationId]) -> Bool {
