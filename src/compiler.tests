@@ -1,5 +1,6 @@
 // Holds whole programs to the rules in NOTES.md.
 import ./bytecode
+import ./census
 import ./emitter
 import ./generator
 import ./machine
@@ -45,36 +46,18 @@ test "the rules hold for generated programs" (seed: u32) {
   expect_rules_to_hold(generator.sample(seed).source)
 }
 
-// Finds the needed combinations of the generated functions by replacing T and U in text.
-fn needed_calls(calls: [List<Text>]) -> Set<Text> {
-  var needed = Set<Text>(), pending = copy calls[calls.size - 1]
-  while pending.pop() is some(call) {
-    if needed.has(call) { continue }
-    needed.add(call)
-
-    arguments = call[3..call.size - 1]
-    comma = in_order(arguments.size).first_where(
-      at => arguments[at] == ',' and arguments[..at].count("[") == arguments[..at].count("]")
-    ) else panic("there are two type arguments")
-    (t, u) = (arguments[..comma], arguments[comma + 2..])
-    for inner in calls[call[1] - '0'] {
-      marked =
-        inner.replace("T,", "1!,").replace("T]", "1!]").replace("U,", "2!,").replace("U]", "2!]")
-      pending.push(marked.replace("1!", t).replace("2!", u))
-    }
-  }
-
-  needed
-}
-
-fn in_order(count: Size) -> List<Int> { List.filled_by(count, at => at) }
-
-test "exactly the needed combinations are created, once each" (seed: u32) {
+test "exactly the needed functions, records and Options are created, once each" (seed: u32) {
   sample = generator.sample(seed)
   program = compile(sample.source, roomy)
-  titles = program.ids().map(id => program.title(id))
-  expect Set.of(titles).size == titles.size
-  expect Set.of(titles.filter(title => title.starts_with("f"))) == needed_calls(sample.calls)
+  needed = census.all_needed(parser.parse(sample.explicit))
+  expect program.ids().map(id => program.title(id)).sorted()
+    == needed.map(each => each.written()).sorted()
+}
+
+test "types that are inferred give the same output as types that are written" (seed: u32) {
+  sample = generator.sample(seed)
+  expect emitter.emit(compile(sample.source, roomy))
+    == emitter.emit(compile(sample.explicit, roomy))
 }
 
 test "generated programs have functions that merge and functions that don't" {

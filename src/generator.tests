@@ -1,5 +1,9 @@
 // Writes random well-typed programs, in which many copies are nearly alike.
+//
+// Whatever the compiler can infer is written between bars, as in `show|[Int]|(1)`, so that each
+// program can be spelled both with it and without it.
 import random { Rng }
+import ./census { Type, named }
 
 // Meters and Seconds can be merged everywhere, and Grams wherever they aren't shown. Pair and Entry
 // have the same layout and the same field names, but in the other order.
@@ -15,65 +19,69 @@ const library = """
   fn show for Int(n: Int) -> Text \{ to_text(n) }
   fn show for Bool(b: Bool) -> Text \{ if b \{ "yes" } else \{ "no" } }
   fn show for Text(t: Text) -> Text \{ t }
-  fn show for Meters(m: Meters) -> Text \{ show(m.length) }
-  fn show for Seconds(s: Seconds) -> Text \{ show(s.time) }
-  fn show for Grams(g: Grams) -> Text \{ show(-g.weight) }
-  fn show for Box[T](b: Box[T]) -> Text \{ show(b.item) }
-  fn show for Option[T](o: Option[T]) -> Text \{ if let x = o \{ show(x) } else \{ "none" } }
-  fn show for Pair[A, B](p: Pair[A, B]) -> Text \{ show(p.left) ++ "," ++ show(p.right) }
-  fn show for Entry[A, B](e: Entry[A, B]) -> Text \{ show(e.left) ++ "," ++ show(e.right) }
+  fn show for Meters(m: Meters) -> Text \{ show|[Int]|(m.length) }
+  fn show for Seconds(s: Seconds) -> Text \{ show|[Int]|(s.time) }
+  fn show for Grams(g: Grams) -> Text \{ show|[Int]|(-g.weight) }
+  fn show for Box[T](b: Box[T]) -> Text \{ show|[T]|(b.item) }
+  fn show for Option[T](o: Option[T]) -> Text \{ if let x = o \{ show|[T]|(x) } else \{ "none" } }
+  fn show for Pair[A, B](p: Pair[A, B]) -> Text \{
+    show|[A]|(p.left) ++ "," ++ show|[B]|(p.right)
+  }
+  fn show for Entry[A, B](e: Entry[A, B]) -> Text \{
+    show|[B]|(e.left) ++ "," ++ show|[A]|(e.right)
+  }
 
   """
 
 const function_count = 4
 const plain_types: List<Text> = ["Unit", "Int", "Bool", "Text", "Meters", "Seconds", "Grams"]
 
-type Type { name: Text, arguments: List<Type> = [] }
-
-// `calls` has the calls that each function makes, such as "f0[Box[T], Int]". Main's come last.
-pub data Sample { source: Text, calls: List<List<Text>> }
+// One program in two spellings, with the same lines. In `explicit`, every type is written.
+pub data Sample { source: Text, explicit: Text }
 
 type Generator {
   rng: Rng,
   callable: Int,  // A function only calls those before it, so that every program ends.
   variables: List<(Text, Type)>,
-  calls: List<Text> = [],
 }
 
 pub fn sample(seed: Int) -> Sample {
-  var made = Sample { source: library, calls: [] }
+  var text: Text = library
   for index in 0..=function_count {
-    is_main = index == function_count
     var generator = Generator { rng: random.stream(seed, index), callable: index, variables: [] }
-    if not is_main { generator.variables = [("t", named("T")), ("u", named("U"))] }
-    made.source.add(
-      if is_main {
-        "fn main() \{\n{generator.look_alike_calls()}{generator.block(named("Unit"), 3)}\n}\n"
-      } else {
-        "fn f{index}[T, U](t: T, u: U) -> T {generator.block(named("T"), 2)}\n"
-      }
-    )
-    made.calls.push(generator.calls)
+    text.add(if index == function_count { generator.main() } else { generator.function() })
   }
 
-  made
+  var source = ""
+  for position, part in text.split('|').list() {
+    if position % 2 == 0 { source.add(part) }
+  }
+
+  Sample { source, explicit: text.replace("|", "") }
 }
 
-fn named(name: Str) -> Type { Type { name } }
-
-fn Type.written(self) -> Text {
-  if @arguments.is_empty() { return @name }
-  "{@name}[{@arguments.map(argument => argument.written()).join(", ")}]"
+fn Generator.main(edit self) -> Text {
+  "fn main() \{\n{@look_alike_calls()}{@block(named("Unit"), 3)}\n}\n"
 }
 
-fn Type.fields(self) -> List<(Text, Type)> {
-  match @name {
-    "Meters" => [("length", named("Int"))]
-    "Seconds" => [("time", named("Int"))]
-    "Grams" => [("weight", named("Int"))]
-    "Box" => [("item", @arguments[0])]
-    "Pair" => [("left", @arguments[0]), ("right", @arguments[1])]
-    "Entry" => [("right", @arguments[0]), ("left", @arguments[1])]
+fn Generator.function(edit self) -> Text {
+  @variables = [("t", named("T")), ("u", named("U"))]
+  "fn f{@callable}[T, U](t: T, u: U) -> T {@block(named("T"), 2)}\n"
+}
+
+// Writes a function's or a record's name, and leaves its type arguments to be inferred.
+fn inferred(applied: Type) -> Text { "{applied.name}|{applied.written()[applied.name.size..]}|" }
+
+fn show(kind: Type, value: Str) -> Text { "show|[{kind.written()}]|({value})" }
+
+fn fields_of(record: Type) -> List<(Text, Type)> {
+  match (record.name[..], record.arguments[..]) {
+    ("Meters", []) => [("length", named("Int"))]
+    ("Seconds", []) => [("time", named("Int"))]
+    ("Grams", []) => [("weight", named("Int"))]
+    ("Box", [item]) => [("item", item)]
+    ("Pair", [a, b]) => [("left", a), ("right", b)]
+    ("Entry", [a, b]) => [("right", a), ("left", b)]
     else => []
   }
 }
@@ -102,8 +110,8 @@ fn Generator.look_alike_calls(edit self) -> Text {
   var lines = ""
   for name in "Meters Seconds Grams".words() {
     call = "f{function_count - 1}[{name}, {other.written()}]"
-    @calls.push(call)
-    lines.add("print(show({call}({@expression(named(name), 1)}, {@expression(other, 1)})))\n")
+    value = "{call}({@expression(named(name), 1)}, {@expression(other, 1)})"
+    lines.add("print({show(named(name), value)})\n")
   }
 
   lines
@@ -112,13 +120,15 @@ fn Generator.look_alike_calls(edit self) -> Text {
 fn Generator.block(edit self, wanted: Type, depth: Int) -> Text {
   name = "v{@variables.size}"
   kind = @any_type()
-  var lines: List<Text> = ["var {name} = {@expression(kind, depth)}"]
+  var lines: List<Text> = ["var {name}|: {kind.written()}| = {@expression(kind, depth)}"]
   @variables.push((name, kind))
   if @rng.chance(0.3) {
-    lines.push("var i = 0; while i < 2 \{ {name} = {@expression(kind, depth - 1)}; i = i + 1 }")
+    lines.push(
+      "var i|: Int| = 0; while i < 2 \{ {name} = {@expression(kind, depth - 1)}; i = i + 1 }"
+    )
   }
 
-  if @rng.chance(0.5) { lines.push("print(show({name}))") }
+  if @rng.chance(0.5) { lines.push("print({show(kind, name)})") }
   lines.push(@expression(wanted, depth))
   _ = @variables.pop()
   "\{\n{lines.join("\n")}\n}"
@@ -130,10 +140,8 @@ fn Generator.expression(edit self, wanted: Type, depth: Int) -> Text {
   other = @any_type()
   match @rng.below(8) {
     0 | 1 | 2 if @callable > 0 => {
-      function = "f{@rng.below(@callable)}"
-      call = "{function}[{wanted.written()}, {other.written()}]"
-      @calls.push(call)
-      spelled = if @rng.chance(0.5) { call } else { function }
+      function = Type { name: "f{@rng.below(@callable)}", arguments: [wanted, other] }
+      spelled = if @rng.chance(0.5) { function.written() } else { inferred(function) }
       "{spelled}({@expression(wanted, depth - 1)}, {@expression(other, depth - 1)})"
     }
     3 => @block(wanted, depth - 1)
@@ -174,14 +182,14 @@ fn Generator.simple_value(edit self, wanted: Type, depth: Int) -> Text {
     "Bool" => @pick("true false")
     "Text" if depth > 0 => {
       shown = @any_type()
-      "show({@expression(shown, depth)})"
+      show(shown, @expression(shown, depth))
     }
     "Text" => @pick(`"" "a" "\"\\\n"`)
     "Option" if @rng.chance(0.3) => "none[{wanted.arguments[0].written()}]"
     "Option" => "some({@expression(wanted.arguments[0], depth)})"
     else => {
-      fields = wanted.fields().map(((name, kind)) => "{name}: {@expression(kind, depth)}")
-      "{wanted.name}({fields.join(", ")})"
+      fields = fields_of(wanted).map(((name, kind)) => "{name}: {@expression(kind, depth)}")
+      "{inferred(wanted)}({fields.join(", ")})"
     }
   }
 }

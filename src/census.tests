@@ -1,0 +1,146 @@
+// A slow model of what main needs, which shares only the parser with the compiler. It infers
+// nothing, so every type argument and every variable's type has to be written.
+import ./syntax { Declaration, Expression, TypeName }
+
+// A type, or a function with its type arguments.
+pub data Type { name: Text, arguments: List<Type> = [] }
+
+// The type of each type parameter and variable. Their names differ in case, so they can't clash.
+pub type Scope = Map<Text, Type>
+
+pub fn named(name: Str) -> Type { Type { name } }
+
+pub fn Type.written(self) -> Text {
+  if @arguments.is_empty() { return @name }
+  "{@name}[{@arguments.map(argument => argument.written()).join(", ")}]"
+}
+
+pub fn resolve(written: TypeName, scope: Scope) -> Type {
+  if scope.get(written.name.text) is some(bound) { return bound }
+  Type { name: written.name.text, arguments: written.arguments.map(inner => resolve(inner, scope)) }
+}
+
+// Returns the position of the declaration to copy, and its scope. A built-in has none.
+pub fn template(declarations: [Declaration], wanted: Type) -> (Int, Scope)? {
+  for position, declaration in declarations {
+    if declaration.name.text != wanted.name { continue }
+    arguments = match declaration.form {
+      :record | :function(_) => wanted.arguments
+      :case_for(target, _) if target.text == wanted.arguments[0].name =>
+        wanted.arguments[0].arguments
+      else => continue
+    }
+
+    var scope = Scope()
+    for i, parameter in declaration.type_parameters { scope[parameter.text] = arguments[i] }
+    return (position, scope)
+  }
+
+  none
+}
+
+// Returns main, and all that it leads to.
+pub fn all_needed(declarations: List<Declaration>) -> List<Type> {
+  var found = Map<Text, Type>(), pending: List<Type> = [named("main")]
+  while pending.pop() is some(next) {
+    if found.put(next.written(), next) is none { pending.append(needed_by(declarations, next)) }
+  }
+
+  found.values()
+}
+
+type Walk { declarations: read List<Declaration>, needed: List<Type> = [] }
+
+pub fn needed_by(declarations: List<Declaration>, user: Type) -> List<Type> {
+  (position, bindings) = template(declarations, user) else return user.arguments
+  declaration = declarations[position]
+  var walk = Walk { declarations }, scope = copy bindings
+  for member in declaration.members {
+    scope[member.name.text] = walk.need(resolve(member.type_name, bindings))
+  }
+
+  if declaration.form is :function(body) | :case_for(_, body) {
+    _ = walk.need(walk.type_of(body, scope))
+  }
+
+  walk.needed
+}
+
+fn Walk.need(edit self, take needed: Type) -> Type {
+  @needed.push(needed)
+  needed
+}
+
+fn Walk.option_of(edit self, item: Type) -> Type {
+  Type { name: "Option", arguments: [@need(item)] }
+}
+
+// Returns the expression's type, and notes what it needs.
+fn Walk.type_of(edit self, expression: Expression, scope: Scope) -> Type {
+  match expression.form {
+    :literal(:int(_)) => named("Int")
+    :literal(:bool(_)) => named("Bool")
+    :literal(:text(_)) => named("Text")
+    :variable(name) => scope.get(name) else panic("there's no {name}")
+    :call(function, arguments) => {
+      for argument in arguments { _ = @type_of(argument, scope) }
+      if function.name.text == "print" { return named("Unit") }
+      if function.name.text == "to_text" { return named("Text") }
+      callee = @need(resolve(function, scope))
+      (position, bindings) = template(@declarations, callee) else panic("no {callee.written()}")
+      result = @declarations[position].result else return named("Unit")
+      resolve(result, bindings)
+    }
+    :construct(record, fields) => {
+      for (_, value) in fields { _ = @type_of(value, scope) }
+      @need(resolve(record, scope))
+    }
+    :field(value, name) => {
+      record = @need(@type_of(value, scope))
+      (position, bindings) = template(@declarations, record) else panic("not a record")
+      field = @declarations[position].members.first_where(member => member.name.text == name.text)
+        else panic("there's no {name.text}")
+      resolve(field.type_name, bindings)
+    }
+    :absent(item) => @option_of(resolve(item else panic("`none` has no type"), scope))
+    :present(item) => @option_of(@type_of(item, scope))
+    :operate(operator, operands) => {
+      types = operands.map(operand => @type_of(operand, scope))
+      if operator.symbol is "==" | "!=" | "<" | "<=" | ">" | ">=" {
+        named("Bool")
+      } else {
+        types[0]
+      }
+    }
+    :branch(condition, then, otherwise) => {
+      _ = @type_of(condition, scope)
+      _ = @type_of(then, scope)
+      @type_of(otherwise, scope)
+    }
+    :unwrap(name, option, then, otherwise) => {
+      var inner = copy scope
+      inner[name.text] = @need(@type_of(option, scope).arguments[0])
+      _ = @type_of(then, inner)
+      @type_of(otherwise, scope)
+    }
+    :repeat(condition, body) => {
+      _ = @type_of(condition, scope)
+      @type_of(body, scope)
+    }
+    :block(statements) => {
+      var inner = copy scope, last = named("Unit")
+      for statement in statements {
+        last = @type_of(statement, inner)
+        if statement.form is :declare(name, _, written, _) {
+          inner[name.text] = @need(resolve(written else panic("{name.text} has no type"), scope))
+        }
+      }
+
+      last
+    }
+    :declare(_, _, _, value) | :assign(_, value) => {
+      _ = @type_of(value, scope)
+      named("Unit")
+    }
+  }
+}
