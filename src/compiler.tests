@@ -1,4 +1,5 @@
 // Holds whole programs to the rules in NOTES.md.
+import graph { Graph }
 import ./bytecode
 import ./census
 import ./emitter
@@ -17,13 +18,14 @@ fn printed_by(program: concrete.Program) -> List<Text> {
   lines
 }
 
-fn expect_rules_to_hold(source: Str) {
+// `explicit` is the same program, in a spelling that the reference interpreter can run.
+fn expect_rules_to_hold(source: Str, explicit: Str) {
   program = compile(source, roomy)
   output = emitter.emit(program)
   recompiled = compile(output)
 
   // The program does what its source says, whether it's run at once or from the output.
-  expected = reference.interpret(source)
+  expected = reference.interpret(explicit)
   expect printed_by(program) == expected
   expect printed_by(recompiled) == expected
 
@@ -37,13 +39,17 @@ fn expect_rules_to_hold(source: Str) {
   expect report.report(recompiled, output).contains("Size: {size} as written")
 }
 
-test "the rules hold for the examples" { expect_rules_to_hold(each(sorting, units)) }
+test "the rules hold for the examples" {
+  source = each(sorting, units)
+  expect_rules_to_hold(source, source)
+}
 
 expect printed_by(compile(sorting))
   == ["1 2 3", `"apple" "fig" "pear"`, "7 19 40", "1066 1999 2024", `(1, "z") (2, "a") (2, "b")`]
 
 test "the rules hold for generated programs" (seed: u32) {
-  expect_rules_to_hold(generator.sample(seed).source)
+  sample = generator.sample(seed)
+  expect_rules_to_hold(sample.source, sample.explicit)
 }
 
 test "exactly the needed functions, records and Options are created, once each" (seed: u32) {
@@ -70,6 +76,22 @@ test "generated programs have functions that merge and functions that don't" {
   }
 
   expect merged > 50 and kept > 50
+}
+
+test "generated programs need recursive definitions, and open functions with no parameter" {
+  var needed = Set<Text>(), recursive = Set<Text>()
+  for seed in 0..40 {
+    program = compile(generator.sample(seed).source, roomy)
+    links = Graph.of(program.instances, (edges, instance) => edges.add_all(instance.links))
+    components = links.strongly_connected_components()
+    for id in program.ids() {
+      needed.add(program.definition_of(id).name)
+      if links.is_on_cycle(components, id) { recursive.add(program.definition_of(id).name) }
+    }
+  }
+
+  expect ["f0", "f3", "Chain", "Zig", "show for Zig"].all(name => recursive.has(name))
+  expect needed.has("make for Pair") and needed.has("label for Pair")
 }
 
 test "damaged source is refused, or compiled to a valid program" (position: u16, byte: u8?) {

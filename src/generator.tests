@@ -6,7 +6,8 @@ import random { Rng }
 import ./census { Type, named }
 
 // Meters and Seconds can be merged everywhere, and Grams wherever they aren't shown. Pair and Entry
-// have the same layout and the same field names, but in the other order.
+// have the same layout and the same field names, but in the other order. Zig[A, B] and Zig[B, A]
+// hold each other, and Zig[T, T] has the layout of Chain[T].
 const library = """
   record Meters \{ length: Int }
   record Seconds \{ time: Int }
@@ -14,6 +15,9 @@ const library = """
   record Box[T] \{ item: T }
   record Pair[A, B] \{ left: A, right: B }
   record Entry[A, B] \{ right: A, left: B }
+  record Chain[T] \{ item: T, rest: Option[Chain[T]] }
+  record Zig[A, B] \{ here: A, zag: Option[Zig[B, A]] }
+
   open fn show[T](value: T) -> Text
   fn show for Unit(u: Unit) -> Text \{ "unit" }
   fn show for Int(n: Int) -> Text \{ to_text(n) }
@@ -30,6 +34,44 @@ const library = """
   fn show for Entry[A, B](e: Entry[A, B]) -> Text \{
     show|[B]|(e.left) ++ "," ++ show|[A]|(e.right)
   }
+  fn show for Chain[T](c: Chain[T]) -> Text \{
+    show|[T]|(c.item) ++ ">" ++ show|[Option[Chain[T]]]|(c.rest)
+  }
+  fn show for Zig[A, B](z: Zig[A, B]) -> Text \{
+    show|[A]|(z.here) ++ ">" ++ show|[Option[Zig[B, A]]]|(z.zag)
+  }
+
+  // Only its result chooses the case.
+  open fn make[T]() -> T
+  fn make for Unit() \{}
+  fn make for Int() -> Int \{ 42 }
+  fn make for Bool() -> Bool \{ true }
+  fn make for Text() -> Text \{ "made" }
+  fn make for Meters() -> Meters \{ Meters(length: make|[Int]|()) }
+  fn make for Seconds() -> Seconds \{ Seconds(time: make|[Int]|()) }
+  fn make for Grams() -> Grams \{ Grams(weight: 7) }
+  fn make for Box[T]() -> Box[T] \{ Box|[T]|(item: make|[T]|()) }
+  fn make for Option[T]() -> Option[T] \{ some(make|[T]|()) }
+  fn make for Pair[A, B]() -> Pair[A, B] \{ Pair|[A, B]|(left: make|[A]|(), right: make|[B]|()) }
+  fn make for Entry[A, B]() -> Entry[A, B] \{ Entry|[A, B]|(right: make|[A]|(), left: make|[B]|()) }
+  fn make for Chain[T]() -> Chain[T] \{ Chain|[T]|(item: make|[T]|(), rest: none|[Chain[T]]|) }
+  fn make for Zig[A, B]() -> Zig[A, B] \{ Zig|[A, B]|(here: make|[A]|(), zag: none|[Zig[B, A]]|) }
+
+  // Only a written type argument chooses the case.
+  open fn label[T]() -> Text
+  fn label for Unit() -> Text \{ "u" }
+  fn label for Int() -> Text \{ "i" }
+  fn label for Bool() -> Text \{ "b" }
+  fn label for Text() -> Text \{ "t" }
+  fn label for Meters() -> Text \{ "si" }
+  fn label for Seconds() -> Text \{ "si" }
+  fn label for Grams() -> Text \{ "g" }
+  fn label for Box[T]() -> Text \{ label[T]() ++ "?" }
+  fn label for Option[T]() -> Text \{ label[T]() ++ "?" }
+  fn label for Pair[A, B]() -> Text \{ label[A]() ++ label[B]() }
+  fn label for Entry[A, B]() -> Text \{ label[B]() ++ label[A]() }
+  fn label for Chain[T]() -> Text \{ label[T]() ++ "*" }
+  fn label for Zig[A, B]() -> Text \{ label[A]() ++ "/" ++ label[B]() }
 
   """
 
@@ -41,15 +83,15 @@ pub data Sample { source: Text, explicit: Text }
 
 type Generator {
   rng: Rng,
-  callable: Int,  // A function only calls those before it, so that every program ends.
+  index: Int,  // Which function is being written. Main is the last.
   variables: List<(Text, Type)>,
 }
 
 pub fn sample(seed: Int) -> Sample {
   var text: Text = library
   for index in 0..=function_count {
-    var generator = Generator { rng: random.stream(seed, index), callable: index, variables: [] }
-    text.add(if index == function_count { generator.main() } else { generator.function() })
+    var generator = Generator { rng: random.stream(seed, index), index, variables: [] }
+    text.add(if generator.is_in_main() { generator.main() } else { generator.function() })
   }
 
   var source = ""
@@ -66,13 +108,15 @@ fn Generator.main(edit self) -> Text {
 
 fn Generator.function(edit self) -> Text {
   @variables = [("t", named("T")), ("u", named("U"))]
-  "fn f{@callable}[T, U](t: T, u: U) -> T {@block(named("T"), 2)}\n"
+  "fn f{@index}[T, U](t: T, u: U, fuel: Int) -> T {@block(named("T"), 2)}\n"
 }
 
 // Writes a function's or a record's name, and leaves its type arguments to be inferred.
 fn inferred(applied: Type) -> Text { "{applied.name}|{applied.written()[applied.name.size..]}|" }
 
 fn show(kind: Type, value: Str) -> Text { "show|[{kind.written()}]|({value})" }
+
+fn option_of(item: Type) -> Type { Type { name: "Option", arguments: [item] } }
 
 fn fields_of(record: Type) -> List<(Text, Type)> {
   match (record.name[..], record.arguments[..]) {
@@ -82,6 +126,8 @@ fn fields_of(record: Type) -> List<(Text, Type)> {
     ("Box", [item]) => [("item", item)]
     ("Pair", [a, b]) => [("left", a), ("right", b)]
     ("Entry", [a, b]) => [("right", a), ("left", b)]
+    ("Chain", [item]) => [("item", item), ("rest", option_of(record))]
+    ("Zig", [a, b]) => [("here", a), ("zag", option_of(Type { name: "Zig", arguments: [b, a] }))]
     else => []
   }
 }
@@ -91,16 +137,20 @@ fn Generator.pick(edit self, words: Str) -> Text {
   choices[@rng.below(choices.size)]
 }
 
-fn Generator.simple_type(edit self) -> Type {
-  if @callable < function_count and @rng.chance(0.5) { return named(@pick("T U")) }
+fn Generator.is_in_main(self) -> Bool { @index == function_count }
+
+fn Generator.simple_type(edit self, is_closed: Bool = false) -> Type {
+  if not (is_closed or @is_in_main()) and @rng.chance(0.5) { return named(@pick("T U")) }
   named(plain_types[@rng.below(plain_types.size)])
 }
 
-fn Generator.any_type(edit self) -> Type {
+// A closed type mentions neither T nor U.
+fn Generator.any_type(edit self, is_closed: Bool = false) -> Type {
+  first = @simple_type(is_closed)
   match @rng.below(4) {
-    0 => Type { name: @pick("Box Option"), arguments: [@simple_type()] }
-    1 => Type { name: @pick("Pair Entry"), arguments: [@simple_type(), @simple_type()] }
-    else => @simple_type()
+    0 => Type { name: @pick("Box Option Chain"), arguments: [first] }
+    1 => Type { name: @pick("Pair Entry Zig"), arguments: [first, @simple_type(is_closed)] }
+    else => first
   }
 }
 
@@ -110,7 +160,7 @@ fn Generator.look_alike_calls(edit self) -> Text {
   var lines = ""
   for name in "Meters Seconds Grams".words() {
     call = "f{function_count - 1}[{name}, {other.written()}]"
-    value = "{call}({@expression(named(name), 1)}, {@expression(other, 1)})"
+    value = "{call}({@expression(named(name), 1)}, {@expression(other, 1)}, 1)"
     lines.add("print({show(named(name), value)})\n")
   }
 
@@ -129,6 +179,8 @@ fn Generator.block(edit self, wanted: Type, depth: Int) -> Text {
   }
 
   if @rng.chance(0.5) { lines.push("print({show(kind, name)})") }
+  if @rng.chance(0.2) { lines.push("print(label[{@any_type().written()}]())") }
+  if not @is_in_main() and @rng.chance(0.4) { lines.push(@recursion()) }
   lines.push(@expression(wanted, depth))
   _ = @variables.pop()
   "\{\n{lines.join("\n")}\n}"
@@ -138,27 +190,48 @@ fn Generator.expression(edit self, wanted: Type, depth: Int) -> Text {
   if depth <= 0 { return @simple_value(wanted, 0) }
 
   other = @any_type()
-  match @rng.below(8) {
-    0 | 1 | 2 if @callable > 0 => {
-      function = Type { name: "f{@rng.below(@callable)}", arguments: [wanted, other] }
-      spelled = if @rng.chance(0.5) { function.written() } else { inferred(function) }
-      "{spelled}({@expression(wanted, depth - 1)}, {@expression(other, depth - 1)})"
-    }
+  match @rng.below(10) {
+    0 | 1 | 2 if @index > 0 => @call(
+      @rng.below(@index),
+      [wanted, other],
+      if @is_in_main() { "1" } else { "fuel" },
+      depth - 1,
+    )
     3 => @block(wanted, depth - 1)
     4 => {
       (name, field) = if @rng.chance(0.5) { ("Pair", "right") } else { ("Entry", "left") }
       "({@expression(Type { name, arguments: [other, wanted] }, depth - 1)}).{field}"
     }
     5 => {
-      option = @expression(Type { name: "Option", arguments: [wanted] }, depth - 1)
+      option = @expression(option_of(wanted), depth - 1)
       "if let x = {option} \{ x } else \{ {@expression(wanted, depth - 1)} }"
     }
     6 => {
       condition = @expression(named("Bool"), depth - 1)
       "if {condition} \{ {@expression(wanted, depth - 1)} } else \{ {@simple_value(wanted, 0)} }"
     }
+    7 => "\{ let made: {wanted.written()} = make|[{wanted.written()}]|(); made }"
     else => @simple_value(wanted, depth - 1)
   }
+}
+
+fn Generator.call(edit self, callee: Int, types: [Type], fuel: Str, depth: Int) -> Text {
+  function = Type { name: "f{callee}", arguments: types }
+  spelled = if @rng.chance(0.5) { function.written() } else { inferred(function) }
+  "{spelled}({@expression(types[0], depth)}, {@expression(types[1], depth)}, {fuel})"
+}
+
+// Calls this function or a later one. That uses up fuel, so every program ends, and its types are
+// bare or closed, so they don't grow.
+fn Generator.recursion(edit self) -> Text {
+  callee = @index + @rng.below(function_count - @index)
+  types = List.filled_by(2, _ => if callee == @index {
+    @simple_type()
+  } else {
+    @any_type(is_closed: true)
+  })
+
+  "if fuel > 0 \{ print({show(types[0], @call(callee, types, "fuel - 1", 0))}) }"
 }
 
 fn Generator.simple_value(edit self, wanted: Type, depth: Int) -> Text {

@@ -1,6 +1,8 @@
 // A slow interpreter for generic programs, which shares only the parser with the compiler. It makes
-// no copies and knows no types: a value carries its record's name, and an open function chooses its
-// case by its first argument.
+// no copies and infers no types. An open function chooses its case by its written type argument, or
+// else by its first argument, since a value carries its record's name. So a program has to write
+// all of its type arguments, or none.
+import ./census { Scope, Type, named }
 import ./parser
 import ./syntax { Declaration, Expression, Operator }
 
@@ -13,13 +15,18 @@ type Value =
   | record(name: Text, fields: List<(Text, Value)>)
 
 type Variables = List<(Text, Value)>
-type Interpreter { declarations: read List<Declaration>, printed: List<Text> = [] }
+
+type Interpreter {
+  declarations: read List<Declaration>,
+  types: Scope = Scope(),  // What the running function's type parameters stand for.
+  printed: List<Text> = [],
+}
 
 // Returns the lines that the program prints.
 pub fn interpret(source: Str) -> List<Text> {
   declarations = parser.parse(source)
   var interpreter = Interpreter { declarations }
-  _ = interpreter.call("main", [])
+  _ = interpreter.call(named("main"), [])
   interpreter.printed
 }
 
@@ -34,8 +41,8 @@ fn type_name(value: Value) -> Text {
   }
 }
 
-fn Interpreter.call(edit self, name: Str, arguments: [Value]) -> Value {
-  match (name, arguments) {
+fn Interpreter.call(edit self, function: Type, arguments: [Value]) -> Value {
+  match (function.name[..], arguments) {
     ("to_text", [:int(number)]) => return :text("{number}")
     ("print", [:text(line)]) => {
       @printed.push(line)
@@ -46,19 +53,32 @@ fn Interpreter.call(edit self, name: Str, arguments: [Value]) -> Value {
 
   declarations = @declarations
   for declaration in declarations {
-    if declaration.name.text != name { continue }
+    if declaration.name.text != function.name { continue }
     body = match declaration.form {
       :function(body) => body
-      :case_for(target, body) if target.text == type_name(arguments[0]) => body
+      :case_for(target, body) if target.text == case_name(function, arguments) => body
       else => continue
     }
 
     var variables = Variables()
     for i, member in declaration.members { variables.push((member.name.text, arguments[i])) }
-    return @evaluate(body, edit variables)
+    outer = replace(edit @types, types_in(declarations, function))
+    value = @evaluate(body, edit variables)
+    @types = outer
+    return value
   }
 
-  panic("there's no function {name}")
+  panic("there's no function {function.name}")
+}
+
+fn case_name(function: Type, arguments: [Value]) -> Text {
+  if function.arguments is [written] { written.name } else { type_name(arguments[0]) }
+}
+
+fn types_in(declarations: [Declaration], function: Type) -> Scope {
+  if function.arguments.is_empty() { return Scope() }
+  (_, scope) = census.template(declarations, function) else panic("the function was just found")
+  scope
 }
 
 fn position(variables: Variables, name: Str) -> Size {
@@ -73,7 +93,7 @@ fn Interpreter.evaluate(edit self, expression: Expression, edit variables: Varia
     :variable(name) => variables[position(variables, name)].1
     :call(function, arguments) => {
       values = arguments.map(argument => @evaluate(argument, edit variables))
-      @call(function.name.text, values)
+      @call(census.resolve(function, @types), values)
     }
     :construct(record, fields) => :record(
       record.name.text,
