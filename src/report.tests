@@ -1,4 +1,10 @@
+import ./census
 import ./compiler
+import ./emitter
+import ./generator
+import ./parser
+import ./stamper { Limits }
+import ./syntax { Declaration, Expression }
 
 fn report_on(source: Str) -> Text { report(compiler.compile(source), source) }
 
@@ -32,3 +38,77 @@ test "generic definitions are ranked by growth, and unused ones are left out" {
 
 expect report_on("fn main() \{}")
   == "No generic definition is used.\nSize: 2 as written, 2 with every copy, 2 after merging.\n"
+
+// A declaration's figures, worked out from the texts of the source and the output.
+type Figures { position: Int, size: Int, copies: Int = 0, kept: Int = 0 }
+
+fn written_size(declaration: Declaration) -> Int {
+  match declaration.form {
+    :function(body) | :case_for(_, body) => 1 + declaration.members.size + nodes_in(body)
+    :record | :open_function => 1 + declaration.members.size
+  }
+}
+
+fn nodes_in(expression: Expression) -> Int {
+  1 + match expression.form {
+    :literal(_) | :variable(_) | :absent(_) => 0
+    :field(x, _) | :present(x) | :declare(_, _, _, x) | :assign(_, x) => nodes_in(x)
+    :call(_, xs) | :operate(_, xs) | :block(xs) => xs.sum(x => nodes_in(x))
+    :construct(_, fields) => fields.sum(field => nodes_in(field.1))
+    :repeat(x, y) => nodes_in(x) + nodes_in(y)
+    :branch(x, y, z) | :unwrap(_, x, y, z) => nodes_in(x) + nodes_in(y) + nodes_in(z)
+  }
+}
+
+// A copy is kept unless a comment in the output says that another stands for it.
+fn expected_figures(declarations: List<Declaration>, output: Str) -> List<Figures> {
+  lines = Set.of(output.lines().map(line => "{line}"))
+  var figures = List<Figures>()
+  for position, declaration in declarations {
+    figures.push(Figures { position, size: written_size(declaration) })
+  }
+
+  for needed in census.all_needed(declarations) {
+    (position, _) = census.template(declarations, needed) else continue
+    figures[position].copies += 1
+    if not lines.has("// also {needed.written()}") { figures[position].kept += 1 }
+  }
+
+  figures.filter(row => row.copies > 0)
+}
+
+fn expected_row(source: Str, declaration: Declaration, row: Figures) -> Text {
+  var name = copy declaration.name.text
+  if declaration.form is :case_for(target, _) { name.add(" for {target.text}") }
+  parameters = declaration.type_parameters.map(parameter => parameter.text).join(", ")
+  line = source[..declaration.name.at].count("\n") + 1
+  counts = "{row.copies} {row.copies - row.kept} {row.kept}"
+  sign = if row.kept > 1 { "+" } else { "" }
+  "{name}[{parameters}] {line} {row.size} {counts} {sign}{row.kept * row.size - row.size}"
+}
+
+test "the report has the right rows, order and totals for generated programs" (seed: u32) {
+  sample = generator.sample(seed)
+  program = compiler.compile(sample.source, Limits { max_names: 1000 })
+  output = emitter.emit(program)
+  declarations = parser.parse(sample.explicit)
+  figures = expected_figures(declarations, output)
+
+  written = figures.sum(row => row.size)
+  stamped = figures.sum(row => row.size * row.copies)
+  merged = parser.parse(output).sum(declaration => written_size(declaration))
+  expect figures.sum(row => row.size * row.kept) == merged
+
+  rows = figures
+    .filter(row => not declarations[row.position].type_parameters.is_empty())
+    .sorted_by(row => (row.size - row.kept * row.size, -row.copies, row.position))
+    .map(row => expected_row(sample.explicit, declarations[row.position], row))
+
+  printed = report(program, sample.source)
+  expect printed.lines().map(line => line.words().list().join(" ")).join("\n") == """
+    Definition Line Size Copies Merged Kept Growth
+    {rows.join("\n")}
+
+    Size: {written} as written, {stamped} with every copy, {merged} after merging.
+    """
+}
