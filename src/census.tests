@@ -15,6 +15,8 @@ pub fn Type.written(self) -> Text {
   "{@name}[{@arguments.map(argument => argument.written()).join(", ")}]"
 }
 
+pub fn Type.name_count(self) -> Int { 1 + @arguments.sum(argument => argument.name_count()) }
+
 pub fn resolve(written: TypeName, scope: Scope) -> Type {
   if scope.get(written.name.text) is some(bound) { return bound }
   Type { name: written.name.text, arguments: written.arguments.map(inner => resolve(inner, scope)) }
@@ -39,11 +41,12 @@ pub fn template(declarations: [Declaration], wanted: Type) -> (Int, Scope)? {
   none
 }
 
-// Returns main, and all that it leads to.
-pub fn all_needed(declarations: List<Declaration>) -> List<Type> {
+// Returns main, and all that it leads to. It stops early once it has found one with too many names.
+pub fn all_needed(declarations: List<Declaration>, max_names: Int = Int.max_value()) -> List<Type> {
   var found = Map<Text, Type>(), pending: List<Type> = [named("main")]
   while pending.pop() is some(next) {
     if found.put(next.written(), next) is none { pending.append(needed_by(declarations, next)) }
+    if next.name_count() > max_names { break }
   }
 
   found.values()

@@ -81,16 +81,20 @@ const plain_types: List<Text> = ["Unit", "Int", "Bool", "Text", "Meters", "Secon
 // One program in two spellings, with the same lines. In `explicit`, every type is written.
 pub data Sample { source: Text, explicit: Text }
 
+// What is allowed to grow without end. It only does if main needs it.
+pub type Growth = nothing | functions | records
+
 type Generator {
+  growth: Growth,
   rng: Rng,
   index: Int,  // Which function is being written. Main is the last.
   variables: List<(Text, Type)>,
 }
 
-pub fn sample(seed: Int) -> Sample {
+pub fn sample(seed: Int, growth: Growth = :nothing) -> Sample {
   var text: Text = library
   for index in 0..=function_count {
-    var generator = Generator { rng: random.stream(seed, index), index, variables: [] }
+    var generator = Generator { growth, rng: random.stream(seed, index), index, variables: [] }
     text.add(if generator.is_in_main() { generator.main() } else { generator.function() })
   }
 
@@ -103,7 +107,15 @@ pub fn sample(seed: Int) -> Sample {
 }
 
 fn Generator.main(edit self) -> Text {
-  "fn main() \{\n{@look_alike_calls()}{@block(named("Unit"), 3)}\n}\n"
+  body = "{@look_alike_calls()}{@block(named("Unit"), 3)}"
+  if @growth is not :records { return "fn main() \{\n{body}\n}\n" }
+
+  nest = "Nest[{@any_type().written()}]"
+  inner = @pick("T Int Box[T] Option[T] Pair[T,T] Zig[Int,T] Nest[T]")
+  """
+    fn main() \{\n{body}\nlet nest: Option[{nest}] = none|[{nest}]|\n}
+    record Nest[T] \{ item: T, deeper: Option[Nest[{inner}]] }
+    """
 }
 
 fn Generator.function(edit self) -> Text {
@@ -221,16 +233,16 @@ fn Generator.call(edit self, callee: Int, types: [Type], fuel: Str, depth: Int) 
   "{spelled}({@expression(types[0], depth)}, {@expression(types[1], depth)}, {fuel})"
 }
 
-// Calls this function or a later one. That uses up fuel, so every program ends, and its types are
-// bare or closed, so they don't grow.
+// Returns a type argument for a recursive call. One that's bare or closed can't grow.
+fn Generator.type_to_pass(edit self, callee: Int) -> Type {
+  if @growth is :functions { return @any_type() }
+  if callee == @index { @simple_type() } else { @any_type(is_closed: true) }
+}
+
+// Calls this function or a later one. That uses up fuel, so every program ends.
 fn Generator.recursion(edit self) -> Text {
   callee = @index + @rng.below(function_count - @index)
-  types = List.filled_by(2, _ => if callee == @index {
-    @simple_type()
-  } else {
-    @any_type(is_closed: true)
-  })
-
+  types = [@type_to_pass(callee), @type_to_pass(callee)]
   "if fuel > 0 \{ print({show(types[0], @call(callee, types, "fuel - 1", 0))}) }"
 }
 

@@ -1,5 +1,8 @@
+import ./census { Type }
 import ./checker
+import ./generator { Growth, Sample }
 import ./parser
+import ./syntax { Declaration }
 
 const library = """
   record Box[T] \{ item: T }
@@ -98,4 +101,103 @@ test "main has to exist, and be plain" {
   expect outcome("") == "t:1:1: there's no `fn main()`"
   expect outcome(each("fn main[T]() \{}", "fn main(a: Int) \{}", "fn main() -> Int \{ 1 }"))
     == "t:1:4: `main` can't have type parameters, parameters or a result"
+}
+
+type FewNames = Int where 1 <= it <= 14
+
+test "a generated program is refused just when a type is too large, with a true chain" (
+  seed: u32,
+  growth: Growth,
+  max_names: FewNames,
+) {
+  sample = generator.sample(seed, growth)
+  needed = census.all_needed(parser.parse(sample.explicit), max_names)
+  fits = needed.all(each => each.name_count() <= max_names)
+  program = stamp(checker.check(parser.parse(sample.source)), Limits { max_names }) catch refusal {
+    expect not fits and refusal.message.contains("over {max_names} names")
+    expect_true_chain(sample, refusal, max_names)
+    return
+  }
+
+  expect fits and program.instances.size == needed.size
+}
+
+// Follows the chain from main in the model. Since it leaves out steps and names, that keeps every
+// combination that it could have reached.
+fn expect_true_chain(sample: Sample, refusal: Problem, max_names: Int) {
+  (written, explicit) = (parser.parse(sample.source), parser.parse(sample.explicit))
+  var reached: List<Type> = [census.named("main")]
+  for step in refusal.chain {
+    match step {
+      :repeats(count) => for _ in 0..count { reached = one_step_on(explicit, reached, max_names) }
+      :at(at, text) => {
+        (user, some(used)) = text.cut_text(" needs ") else panic("a step has two parts")
+        place = written.find_last_where(declaration => declaration.name.at <= at)
+        reached.retain(
+          each => could_be(user, each)
+            and (each.name == "Option"
+              or census.template(explicit, each).map(found => found.0) == place)
+        )
+        reached = one_step_on(explicit, reached, max_names).filter(each => could_be(used, each))
+      }
+    }
+  }
+
+  expect reached.any(each => each.name_count() > max_names)
+  expect refusal.chain.last() is some(:at(at, _)) and at == refusal.at
+}
+
+fn one_step_on(declarations: List<Declaration>, users: [Type], max_names: Int) -> List<Type> {
+  allowed = users.filter(user => user.name_count() <= max_names)
+  needed = allowed.flat_map(user => census.needed_by(declarations, user))
+  Map.of(needed, each => (each.written(), each)).values()
+}
+
+// In a title, `...` stands for any text.
+fn could_be(title: Str, candidate: Type) -> Bool { fills_in(title, candidate.written()) }
+
+fn fills_in(pattern: Str, text: Str) -> Bool {
+  (start, some(rest)) = pattern.cut_text("...") else return pattern == text
+  if not text.starts_with(start) { return false }
+  for at in start.size..text.size {
+    if fills_in(rest, text[at..]) { return true }
+  }
+
+  false
+}
+
+test "generated functions and records do grow without end, and stop with a true chain" {
+  growth = each(Growth.functions, Growth.records)
+  var endless = 0
+  for seed in 0..12 {
+    sample = generator.sample(seed, growth)
+    checked = checker.check(parser.parse(sample.source))
+    refusal = refusal_of(checked, Limits {}) else continue
+    expect refusal.message.contains("over 100 names")
+    endless += 1
+
+    sooner = refusal_of(checked, Limits { max_names: 16 }) else panic("the limit is lower")
+    expect_true_chain(sample, sooner, 16)
+  }
+
+  expect endless >= 4
+}
+
+fn refusal_of(checked: generic.Program, limits: Limits) -> Problem? {
+  _ = stamp(checked, limits) catch refusal { return refusal }
+  none
+}
+
+test "a generated program is accepted at its limits, and refused just below either" (seed: u32) {
+  sample = generator.sample(seed)
+  needed = census.all_needed(parser.parse(sample.explicit))
+  max_names = needed.map(each => each.name_count()).max() else panic("main is needed")
+  max_copies = needed.count(each => not each.arguments.is_empty())
+
+  checked = checker.check(parser.parse(sample.source))
+  expect refusal_of(checked, Limits { max_names, max_copies }) is none
+  expect refusal_of(checked, Limits { max_names: max_names - 1 }) is some(refusal)
+    and refusal.message.ends_with("(--max-names)")
+  expect refusal_of(checked, Limits { max_copies: max_copies - 1 }) is some(refusal)
+    and refusal.message.ends_with("(--max-copies)")
 }
