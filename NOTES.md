@@ -18,6 +18,8 @@
    When all of those agree, they are merged.
 5. Endlessly growing types stop at a limit, and I'm shown the chain that's responsible.
 6. The report's numbers describe the program that I got.
+7. A record's size is the sum of its fields' sizes, and merged records have the same size.
+8. No two definitions in the output have the same name.
 
 ## Other rules that a user would notice
 - Every body is type-checked, even one that main doesn't need. A missing case, a growing type or a
@@ -30,6 +32,7 @@
   that was found. The report charges the survivor's definition, so another's growth can be negative.
 - A plain definition keeps its name. A copy is named like `swap_Int_Text`, with a number added if
   that's taken.
+- Rows of the report with equal growth are ordered by copies, most first, and then as in the source.
 - A chain shows each place in the source at most three times, and always shows its last step.
 - Compiling stops at the first mistake. `build` then leaves its output file alone, and it never
   replaces its source.

@@ -74,15 +74,36 @@ the chain of needs that led there from main.
   right. Where that isn't enough, write them, as in `or_else[Int](none, 7)` or `none[Int]`.
 
 ## What's proved, and what's tested
-**Proved:** no combination is created twice. That the right ones are found is only tested.
+**Proved,** of every program that's accepted (`keeps_the_rules` in src/compiler.stet):
+- Main is made, and is never merged away. Each copy is of the right definition, or for an open
+  function, the right case. Each type and function that it uses is linked to the copy for the right
+  combination, or to the one that this was merged into.
+- Nothing is made unless a chain of uses leads to it from main, and no combination is made twice.
+- It's within `--max-names` and `--max-copies`.
+- A record's size is the sum of its fields' sizes, before and after merging, and at most 2^20 words.
+- That program, unchanged, is what the command hands on to be written, run or reported on.
+- No two definitions are given the same name for the output (src/naming.stet).
+
+These proofs start at the type checker's list of what each definition uses, and end at the linked
+copies. They don't cover parsing and type checking before that, nor the output's text, the bytecode,
+the runtime and the report after it. Nor do they say that a valid program is accepted, or that
+compiling ends.
 
 **Checked on every compilation,** by a check that's proved: a copy is only replaced by one that has
-the same code, and whose types and callees are the same after merging. It's proved that two copies
-which pass that check never differ, however far their calls and fields are followed. If the check
-failed, the compiler would stop and write nothing.
+the same code and size, and whose types and callees are the same after merging. The sizes after
+merging rest on that check. It's proved that two copies which pass it never differ, however far their
+calls and fields are followed. If the check failed, the compiler would stop and write nothing.
 
-**Only tested,** mostly on generated programs:
+**Only tested,** on generated programs. Those have recursive functions and records, growing types,
+and open functions whose case is chosen by an argument, by the result or by a written type.
 - The compiled program prints what a separate interpreter of the generic source prints.
 - The output is a valid program with no type parameter, and with nothing left to merge.
-- Exactly the functions that main needs are created.
-- Parsing, type checking, sizes, the limits and their chains, and the report's figures.
+- The functions, records and Options that are made are just those that a separate model finds in
+  the source. Inferred types give the same output as written ones.
+- A program that's within the limits is accepted. One whose types are too large is refused, and its
+  chain is a true one from main to such a type.
+- The report's rows, their order and its three totals.
+
+**Only tested on fixed examples:** the parser (which the interpreter and the model share), the other
+refusals and their chains, run-time faults, the spelling of names, and the command's files and exit
+codes.
