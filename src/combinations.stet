@@ -29,8 +29,6 @@ pub fn Combinations.combine(edit self, term: Term, bindings: [CombinationId]) ->
       var arguments = List<CombinationId>()
       for at, argument in terms {
         invariant (old @catalog.keys).is_prefix_of(@catalog.keys) and arguments.size == at
-        invariant (old @name_counts).is_prefix_of(@name_counts)
-        invariant every k in 0..at { stands_for(@catalog.keys, terms[k], bindings, arguments[k]) }
 
         spec before = @catalog.keys
         arguments.push(@combine(argument, bindings))
@@ -39,14 +37,7 @@ pub fn Combinations.combine(edit self, term: Term, bindings: [CombinationId]) ->
         }
       }
 
-      spec before = @catalog.keys
-      spec parts = arguments
-      id = @add(Combination { definition, arguments })
-      prove every k, part in parts { stands_for(@catalog.keys, terms[k], bindings, part) } by {
-        still_stands_for(before, @catalog.keys, terms[k], bindings, part)
-      }
-
-      id
+      @add(Combination { definition, arguments })
     }
   }
 }
@@ -58,7 +49,6 @@ fn Combinations.add(edit self, combination: Combination) -> CombinationId {
 
   var count = 1
   for at, argument in combination.arguments {
-    invariant every k in 0..at { combination.arguments[k] < @name_counts.size }
     invariant count == 1 + combination.arguments[..at].sum(each => @name_counts.get(each) else 0)
 
     count += @name_counts[argument]

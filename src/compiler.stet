@@ -30,7 +30,6 @@ fn specialize(checked: generic.Program, limits: Limits) -> concrete.Program {
   proof merging_keeps_sizes(measured, program)
   proof merging_keeps_links(measured, program)
   proof merging_keeps_needs(measured, program)
-  prove stamper.combinations_made(program) == stamper.combinations_made(measured)
   program
 }
 

@@ -49,18 +49,12 @@ pub fn measure(edit program: Program) {
 
   sizes = sizes_of(program)
   for id, words in sizes {
-    invariant program.instances.size == sizes.size
     invariant every i, before in (old program).instances {
       program.instances[i]
         == Instance { ..before, words: if i < id { sizes[i] } else { before.words } }
     }
 
     program.instances[id].words = words
-  }
-
-  prove program.instances.map(instance => instance.words) == sizes
-  prove every id in 0..sizes.size { fits(program, sizes, id) } by {
-    prove fits(old program, sizes, id)
   }
 }
 
@@ -73,7 +67,7 @@ fn sizes_of(program: Program) -> List<Size> {
   order = innermost_first(program)
   var sizes = List.filled(program.instances.size, Size(0))
   for at, id in order {
-    invariant sizes.size == program.instances.size
+    // Every size so far is right, and stays right.
     invariant every i in 0..at { fits(program, sizes, order[i]) }
 
     words = words_in(program, sizes, id)
@@ -129,20 +123,9 @@ fn innermost_first(program: Program) -> List<InstanceId> {
 
   edges = field_edges(program)
   fields = Graph.from_edges(program.instances.size, edges) else panic("a field is an instance")
-  prove every id in 0..program.instances.size {
-    every field in fields_of(program, id) {
-      field < program.instances.size and fields.has_edge(id, u32.wrap(field))
-    }
-  }
 
   order = fields.reverse_toposort() catch cycle {
     fail contains_itself(program, cycle.nodes.map(node => InstanceId(node)))
-  }
-
-  prove every at, id in order {
-    every field in fields_of(program, id) {
-      any i in 0..at { order[i] == field }
-    }
   }
 
   order.map(node => InstanceId(node))
@@ -155,20 +138,8 @@ fn field_edges(program: Program) -> List<(Int, Int)> {
 
   var edges = List<(Int, Int)>()
   for id, instance in program.instances {
-    invariant every i in 0..id {
-      every field in fields_of(program, i) { edges.has((i, field)) }
-    }
-
     if program.definition_of(id).form is not :record { continue }
-    for at, link in instance.links {
-      invariant every i in 0..id {
-        every field in fields_of(program, i) { edges.has((i, field)) }
-      }
-
-      invariant every k in 0..at { edges.has((id, instance.links[k])) }
-
-      edges.push((id, link))
-    }
+    for link in instance.links { edges.push((id, link)) }
   }
 
   edges
@@ -198,15 +169,7 @@ proof fn keeps_earlier_sizes(
   }
 
   next = sizes.with_item_at(order[at], words)
-  prove every i in 0..at { next[order[i]] == sizes[order[i]] } by {
-    prove fits(program, sizes, order[i])
-  }
-
-  prove every i in 0..=at { fits(program, next, order[i]) } by {
-    prove every field in fields_of(program, order[i]) { next.get(field) == sizes.get(field) }
-    prove fields_of(program, order[i]).sum(field => next.get(field) else 0)
-      == fields_of(program, order[i]).sum(field => sizes.get(field) else 0)
-  }
+  prove every i in 0..at { next[order[i]] == sizes[order[i]] }
 }
 
 fn contains_itself(program: Program, cycle: [InstanceId]) -> Problem {

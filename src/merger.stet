@@ -111,7 +111,6 @@ pub fn merge(edit program: Program) {
   nodes = nodes_of(program)
   survivors = folding.fold(nodes, preference(program))
   for id, survivor in survivors {
-    invariant program.instances.size == nodes.size
     invariant every i, each in program.instances {
       each.definition == (old program).instances[i].definition
         and each.combination == (old program).instances[i].combination

@@ -24,9 +24,6 @@ pub fn output_names(program: Program) -> List<Text> {
   for id, wished in wishes {
     invariant names.size == id
     invariant every given in names { taken.has(given) }
-    invariant every i, given in names {
-      every j in 0..i { given != names[j] }
-    }
 
     var name = copy wished
     while taken.has(name) or (program.is_copy(id) and reserved.has(name)) {

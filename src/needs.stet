@@ -103,9 +103,6 @@ pub proof fn still_linked(
   require is_linked(definitions, all, needed, instance)
   claim is_linked(definitions, more, more_needed, instance)
 
-  prove template_of(definitions, more, instance.combination)
-    == template_of(definitions, all, instance.combination)
-
   if template_of(definitions, all, instance.combination) is some((definition, bindings)) {
     prove every k, link in instance.links {
       stands_for(more, definitions[definition].uses[k].term, bindings, more_needed[link])

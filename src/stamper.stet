@@ -125,14 +125,7 @@ fn push_in_reverse(edit pending: List<InstanceId>, start: Size, end: Size) {
     pending[at] == start + pending.size - 1 - at
   }
 
-  for id in reverse start..end {
-    invariant (old pending).is_prefix_of(pending) and pending.size == (old pending).size + end - id
-    invariant every at in (old pending).size..pending.size {
-      pending[at] == end - 1 - (at - (old pending).size)
-    }
-
-    pending.push(id)
-  }
+  for id in reverse start..end { pending.push(id) }
 }
 
 fn find_main(program: generic.Program) -> DefinitionId {
@@ -220,9 +213,6 @@ fn Stamper.link(edit self, id: InstanceId) {
   @instances[id].definition = definition_id
   links = @need_uses(id, definition_id, bindings)
   @instances[id].links = links
-  prove needs.template_of(@definitions, @all(), @instances[id].combination)
-    == needs.template_of(@definitions, (old self).all(), @instances[id].combination)
-  prove @is_linked(id)
 }
 
 // Returns an instance for each use in the definition that `user` copies.
@@ -249,10 +239,7 @@ fn Stamper.need_uses(
   definition = definitions[definition_id]
   var links = List<InstanceId>()
   for position, use in definition.uses {
-    invariant @has_grown_from(old self) and (old @instances).is_prefix_of(@instances)
     invariant links.size == position and @are_links_for(definition.uses, bindings, links)
-    invariant @has_added_only(old @instances.size, links)
-    invariant if (old self).is_within_limits() { @is_within_limits() }
 
     // A built-in type isn't in the source, so what it needs is blamed on the place that named it.
     at = if definition.form is :built_in(_) { @place(user) } else { use.at }

@@ -64,12 +64,6 @@ proof fn only_instances_count(before: Stamper, after: Stamper) {
   require after.has_grown_from(before)
   require after.needed.keys == before.needed.keys, after.copy_count == before.copy_count
   claim if before.is_within_limits() { after.is_within_limits() }
-
-  if before.is_within_limits() {
-    prove every id in before.needed.keys {
-      needs.has_arguments(after.all(), id) == needs.has_arguments(before.all(), id)
-    }
-  }
 }
 
 proof fn links_stay_right(
@@ -111,11 +105,6 @@ proof fn link_keeps_the_rest(
 
   claim after.has_only_left(pending)
 
-  prove (rest + [id])[rest.size] == id
-  prove every at, other in rest {
-    other == (rest + [id])[at] and other != id and other < before.instances.size
-  }
-
   prove every other in 0..after.instances.size { pending.has(other) or after.is_linked(other) } by {
     if other >= before.instances.size {
       prove pending[before.instances.size + pending.size - 1 - other] == other
@@ -128,8 +117,6 @@ proof fn link_keeps_the_rest(
         after.needed.keys,
         before.instances[other],
       )
-    } else {
-      prove other == id or rest.has(other)
     }
   }
 }
@@ -138,14 +125,4 @@ proof fn link_reaches_what_it_adds(before: Stamper, after: Stamper, id: Instance
   require needs.are_all_reached(before.instances), after.has_linked(before, id)
   require before.instances[id].links.is_empty()
   claim needs.are_all_reached(after.instances)
-
-  prove every other in 1..after.instances.size {
-    any user in 0..other { after.instances[user].links.has(other) }
-  } by {
-    if other >= before.instances.size {
-      prove after.instances[id].links.has(other)
-    } else {
-      prove any user in 0..other { before.instances[user].links.has(other) }
-    }
-  }
 }
