@@ -50,18 +50,19 @@ fn nodes_of(program: Program) -> List<Node> {
   claim every id, node in result { node.links == program.instances[id].links }
   claim every i, a in program.instances {
     every j, b in program.instances {
-      if result[i].label == result[j].label { are_alike(program.definitions, a, b) }
+      if result[i].label == result[j].label { are_copies_of_same_code(program.definitions, a, b) }
     }
   }
 
-  codes = number(program.definitions.map(definition => label_of(definition)))
-  labels = number(program.instances.map(instance => (codes[instance.definition], instance.words)))
-  List.filled_by(labels.size, id => Node { label: labels[id], links: program.instances[id].links })
+  labels = number(program.definitions.map(definition => label_of(definition)))
+  program.instances.map(instance => Node {
+    label: labels[instance.definition],
+    links: instance.links,
+  })
 }
 
-spec fn are_alike(definitions: [Definition], a: Instance, b: Instance) -> Bool {
-  a.words == b.words
-    and a.definition < definitions.size
+spec fn are_copies_of_same_code(definitions: [Definition], a: Instance, b: Instance) -> Bool {
+  a.definition < definitions.size
     and b.definition < definitions.size
     and has_same_code(definitions[a.definition], definitions[b.definition])
 }
@@ -74,7 +75,8 @@ pub spec fn only_equals_are_merged(program: Program) -> Bool {
       id < program.instances.size
         and program.instances[id].merged_into is none
         and program.instances[id].links == instance.links
-        and are_alike(program.definitions, program.instances[id], instance)
+        and program.instances[id].words == instance.words
+        and are_copies_of_same_code(program.definitions, program.instances[id], instance)
     }
   }
 }
@@ -110,6 +112,8 @@ pub fn merge(edit program: Program) {
 
   nodes = nodes_of(program)
   survivors = folding.fold(nodes, preference(program))
+  if not keeps_sizes(program.instances, survivors) { panic("equal layouts have different sizes") }
+
   for id, survivor in survivors {
     invariant every i, each in program.instances {
       each.definition == (old program).instances[i].definition
@@ -124,6 +128,18 @@ pub fn merge(edit program: Program) {
     edit instance = program.instances[id]
     instance.links = instance.links.map(link => survivors[link])
     if survivor != id { instance.merged_into = survivor }
+  }
+
+  prove every id, survivor in survivors {
+    program.instances[survivor].words == program.instances[id].words
+  }
+}
+
+fn keeps_sizes(instances: [Instance], survivors: [InstanceId]) -> Bool {
+  every id, survivor in survivors {
+    id < instances.size
+      and survivor < instances.size
+      and instances[survivor].words == instances[id].words
   }
 }
 
