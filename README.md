@@ -80,7 +80,8 @@ the chain of needs that led there from main.
   combination, or to the one that this was merged into.
 - Nothing is made unless a chain of uses leads to it from main, and no combination is made twice.
 - It's within `--max-names` and `--max-copies`.
-- A record's size is the sum of its fields' sizes, before and after merging, and at most 2^20 words.
+- A record's size is the sum of its fields' sizes, and is at most 2^20 words. After merging, that
+  rests on the check below.
 - That program, unchanged, is what the command hands on to be written, run or reported on.
 - No two definitions are given the same name for the output (src/naming.stet).
 
@@ -90,9 +91,9 @@ the runtime and the report after it. Nor do they say that a valid program is acc
 compiling ends.
 
 **Checked on every compilation,** by a check that's proved: a copy is only replaced by one that has
-the same code and size, and whose types and callees are the same after merging. The sizes after
-merging rest on that check. It's proved that two copies which pass it never differ, however far their
-calls and fields are followed. If the check failed, the compiler would stop and write nothing.
+the same code and size, and whose types and callees are the same after merging. It's proved that two
+copies which pass that check never differ, however far their calls and fields are followed. If the
+check failed, the compiler would stop and write nothing.
 
 **Only tested,** on generated programs. Those have recursive functions and records, growing types,
 and open functions whose case is chosen by an argument, by the result or by a written type.

@@ -115,6 +115,7 @@ pub fn merge(edit program: Program) {
   if not keeps_sizes(program.instances, survivors) { panic("equal layouts have different sizes") }
 
   for id, survivor in survivors {
+    // The instances before this one are relinked, and the rest are untouched.
     invariant every i, each in program.instances {
       each.definition == (old program).instances[i].definition
         and each.combination == (old program).instances[i].combination

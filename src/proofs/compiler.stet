@@ -37,6 +37,8 @@ proof fn merging_keeps_sizes(before: concrete.Program, after: concrete.Program) 
 
   sizes = after.instances.map(instance => instance.words)
   prove sizes == before.instances.map(instance => instance.words)
+
+  // A field only moves to a type of the same size, so each sum stays as it was.
   prove every id in 0..sizes.size { layout.fits(after, sizes, id) } by {
     prove layout.fits(before, sizes, id)
   }
