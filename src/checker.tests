@@ -3,6 +3,7 @@ import ./parser
 const library = """
   record Pair[A, B] \{ first: A, second: B }
   fn pair[A, B](first: A, second: B) -> Pair[A, B] \{ Pair(first: first, second: second) }
+  fn half[T](both: Pair[T, T]) -> T \{ both.first }
   fn nothing[T]() -> Option[T] \{ none }
   fn or_else[T](option: Option[T], other: T) -> T \{ if let x = option \{ x } else \{ other } }
   """
@@ -63,4 +64,10 @@ test "a variable lasts to the end of its block, and only a var changes" {
 test "a body can't make the checker run away" {
   expect outcome("let t = pair(t, t); ".repeat(60)) == "this has a type of over 1000 names"
   expect outcome("let x = 1" + " + 1".repeat(2000)) == "this is nested more than 1000 levels deep"
+}
+
+// Each call asks its argument for a type that's twice the size of its own.
+test "nested calls can't make the type that's needed run away" {
+  expect outcome("let x: Int = {"half(".repeat(12)}1{")".repeat(12)}")
+    == "this needs a type of over 1000 names"
 }
