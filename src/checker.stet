@@ -2,13 +2,10 @@
 //
 // Types flow from left to right. An expression is checked against the type that its place needs, if
 // that's known, and type arguments are inferred from that type and then from each argument in turn.
-import ./generic { BuiltIn, Code, Definition, DefinitionId, Program, Term, Use, UseId }
+import ./generic { BuiltIn, Code, Definition, DefinitionId, Program, Term, Use, UseId, max_type_names }
 import ./problem { Problem }
 import ./signatures
 import ./syntax { Declaration, Expression, Name, Operator, TypeName }
-
-// A few lines can double an inferred type again and again, so its size needs a limit even here.
-pub const max_type_names = 1000
 
 type Checker {
   program: read Program,

@@ -10,6 +10,9 @@ pub type UseId = Size         // A position in `Definition.uses`.
 // A type such as `Pair[T, Int]`, or a function with its type arguments, such as `swap[T, Int]`.
 pub type Term = parameter(Size) | applied(DefinitionId, arguments: List<Term>)
 
+// A few lines can double a type again and again, so its size needs a limit before any copy is made.
+pub const max_type_names = 1000
+
 // A type or a function that a definition needs. A field, a parameter or a variable has a name too.
 pub data Use { at: Size, term: Term, name: Text = "", is_var: Bool = false }
 
@@ -74,6 +77,9 @@ pub fn Term.name_count(self) -> Int {
 
 // Returns the term with each parameter replaced, or none if one that it mentions isn't known yet.
 pub fn Term.fill(self, bindings: [Term?]) -> Term? {
+  // Only this can multiply a type's size, so no series of calls can make one run away.
+  claim if result is some(filled) { filled.name_count() <= max_type_names }
+
   match self {
     :parameter(position) => bindings[position]
     :applied(definition, arguments) => {

@@ -2,10 +2,10 @@
 import cli
 import io
 import ./bytecode
-import ./checker
 import ./compiler
 import ./concrete { Program }
 import ./emitter
+import ./generic
 import ./machine
 import ./report
 import ./stamper { Limits }
@@ -29,7 +29,7 @@ data Build {
 }
 
 // The output has to pass the checker too, and `some` adds one name to a type.
-type NameLimit = Int where 1 <= it < checker.max_type_names
+type NameLimit = Int where 1 <= it < generic.max_type_names
 
 Options is cli.Cli { command as "COMMAND" }
 Build is cli.Cli { out as "-o --out" }
