@@ -39,5 +39,5 @@
 - Overflow, division by zero and a full stack stop a running program. The message names no function,
   since merging may have replaced it. Division rounds toward zero, and texts compare by their bytes.
 - These fixed limits keep the compiler and the runtime from crashing: 1,000 levels of nesting (each
-  operator in a row counts as one), 1,000 names in a type inside a body, 2^20 words in a value, and
-  1,000,000 calls or 2^24 words on the stack.
+  operator in a row counts as one), 1,000 names in a type inside a body or in a case's signature,
+  2^20 words in a value, and 1,000,000 calls or 2^24 words on the stack.

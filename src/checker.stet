@@ -2,7 +2,9 @@
 //
 // Types flow from left to right. An expression is checked against the type that its place needs, if
 // that's known, and type arguments are inferred from that type and then from each argument in turn.
-import ./generic { BuiltIn, Code, Definition, DefinitionId, Program, Term, Use, UseId, max_type_names }
+import ./generic {
+  BuiltIn, Code, Definition, DefinitionId, Program, Term, TooManyNames, Use, UseId,
+}
 import ./problem { Problem }
 import ./signatures
 import ./syntax { Declaration, Expression, Name, Operator, TypeName }
@@ -79,13 +81,11 @@ fn Checker.variable(self, at: Size, name: Str) -> UseId {
 fn Checker.check(edit self, expression: Expression, wanted: Term?) -> Typed {
   max_depth syntax.max_nesting
 
-  typed = @infer(expression, wanted)
-  if typed.term.name_count() > max_type_names {
-    fail Problem { at: expression.at, message: "this has a type of over {max_type_names} names" }
-  }
-
+  at = expression.at
+  typed = @infer(expression, wanted) catch TooManyNames(_) { fail problem.too_many_names(at) }
+  typed.term.check_size() catch _ { fail problem.too_many_names(at) }
   if wanted is some(term) and term != typed.term {
-    fail @mismatch(expression.at, "`{@show(term)}`", typed.term)
+    fail @mismatch(at, "`{@show(term)}`", typed.term)
   }
 
   typed

@@ -4,6 +4,7 @@ const library = """
   record Pair[A, B] \{ first: A, second: B }
   fn pair[A, B](first: A, second: B) -> Pair[A, B] \{ Pair(first: first, second: second) }
   fn half[T](both: Pair[T, T]) -> T \{ both.first }
+  fn is_some[T](option: Option[T]) -> Bool \{ if let x = option \{ true } else \{ false } }
   fn nothing[T]() -> Option[T] \{ none }
   fn or_else[T](option: Option[T], other: T) -> T \{ if let x = option \{ x } else \{ other } }
   """
@@ -62,7 +63,7 @@ test "a variable lasts to the end of its block, and only a var changes" {
 }
 
 test "a body can't make the checker run away" {
-  expect outcome("let t = pair(t, t); ".repeat(60)) == "this has a type of over 1000 names"
+  expect outcome("let t = pair(t, t); ".repeat(60)) == "this needs a type of over 1000 names"
   expect outcome("let x = 1" + " + 1".repeat(2000)) == "this is nested more than 1000 levels deep"
 }
 
@@ -70,4 +71,11 @@ test "a body can't make the checker run away" {
 test "nested calls can't make the type that's needed run away" {
   expect outcome("let x: Int = {"half(".repeat(12)}1{")".repeat(12)}")
     == "this needs a type of over 1000 names"
+}
+
+test "a result or an argument can have just as many names as the limit" {
+  (last, expected) = each(("Int", "Int"), ("Option[Int]", "this needs a type of over 1000 names"))
+  item = "{"Pair[Int, ".repeat(499)}{last}{"]".repeat(499)}"  // 999 or 1,000 names
+  call = each("nothing[{item}]()", "is_some[{item}](none)")
+  expect outcome("let x = {call}; let y = 1") == expected
 }

@@ -13,6 +13,8 @@ pub type Term = parameter(Size) | applied(DefinitionId, arguments: List<Term>)
 // A few lines can double a type again and again, so its size needs a limit before any copy is made.
 pub const max_type_names = 1000
 
+pub data TooManyNames {}
+
 // A type or a function that a definition needs. A field, a parameter or a variable has a name too.
 pub data Use { at: Size, term: Term, name: Text = "", is_var: Bool = false }
 
@@ -70,21 +72,61 @@ pub fn Definition.members(self) -> [Use] { @uses[..@member_count] }
 pub fn Definition.result(self) -> read Term { @uses[@member_count].term }
 
 // Returns how many names the term has when it's written out.
-pub fn Term.name_count(self) -> Int {
+pub spec fn Term.name_count(self) -> Int {
   :applied(_, arguments) = self else return 1
   1 + arguments.sum(argument => argument.name_count())
+}
+
+pub fn Term.check_size(self) {
+  var room = max_type_names
+  @take_names(edit room)
+}
+
+fn Term.take_names(self, edit room: Int) {
+  claim if succeeds { 0 <= room == old room - @name_count() }
+
+  take_one_name(edit room)
+  :applied(_, arguments) = self else return
+  for at, argument in arguments {
+    invariant 0 <= room == old room - 1 - arguments[..at].sum(each => each.name_count())
+
+    argument.take_names(edit room)
+  }
+}
+
+fn take_one_name(edit room: Int) {
+  if room < 1 { fail TooManyNames {} }
+  room -= 1
 }
 
 // Returns the term with each parameter replaced, or none if one that it mentions isn't known yet.
 pub fn Term.fill(self, bindings: [Term?]) -> Term? {
   // Only this can multiply a type's size, so no series of calls can make one run away.
-  claim if result is some(filled) { filled.name_count() <= max_type_names }
+  claim if succeeds and result is some(filled) { filled.name_count() <= max_type_names }
+
+  var room = max_type_names
+  @fill_within(bindings, edit room)
+}
+
+// Takes each name out of `room` before it's built, and fails as soon as there's too little.
+fn Term.fill_within(self, bindings: [Term?], edit room: Int) -> Term? {
+  claim if succeeds and result is some(term) { 0 <= room == old room - term.name_count() }
 
   match self {
-    :parameter(position) => bindings[position]
+    :parameter(position) => {
+      bound = try bindings[position]
+      bound.take_names(edit room)
+      bound
+    }
     :applied(definition, arguments) => {
+      take_one_name(edit room)
       var filled = List<Term>()
-      for argument in arguments { filled.push(try argument.fill(bindings)) }
+      for argument in arguments {
+        invariant 0 <= room == old room - 1 - filled.sum(each => each.name_count())
+
+        filled.push(try argument.fill_within(bindings, edit room))
+      }
+
       Term.applied(definition, filled)
     }
   }

@@ -1,5 +1,6 @@
 // Why a program can't be compiled, and how that's shown to its author.
 import scan
+import ./generic
 import ./syntax
 
 // `at` is a byte offset in the source. `chain` is the steps that led to the problem, if any did.
@@ -9,6 +10,10 @@ pub type Step = at(Size, Text) | repeats(count: Int)
 
 pub fn nested_too_deeply(at: Size) -> Problem {
   Problem { at, message: "this is nested more than {syntax.max_nesting} levels deep" }
+}
+
+pub fn too_many_names(at: Size) -> Problem {
+  Problem { at, message: "this needs a type of over {generic.max_type_names} names" }
 }
 
 pub fn Problem.describe(self, file_name: Str, source: Str) -> Text {

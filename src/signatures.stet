@@ -141,7 +141,10 @@ fn add_case(edit program: Program, id: DefinitionId, name: Name, target: Name) {
   check_count(target, "type parameter", program.definitions[target_id].type_parameters.size, count)
 
   arguments = [generic.with_own_parameters(target_id, count)]
-  wanted = program.definitions[open_id].uses.map(use => use.term.instance(arguments))
+  wanted = program.definitions[open_id].uses.map(use => use.term.instance(arguments)) catch _ {
+    fail problem.too_many_names(name.at)
+  }
+
   if case.uses.map(use => use.term) != wanted {
     shown = wanted.map(term => program.show(term, case.type_parameters))
     types = "({shown[..shown.size - 1].join(", ")}) -> {shown[shown.size - 1]}"

@@ -40,3 +40,10 @@ test "a case has to fit its open function" {
   expect refusal("fn f() \{} fn f for Int() \{}") == "`f` isn't an open function"
   expect refusal("open fn f[A, B]()") == "an open function has exactly one type parameter"
 }
+
+test "a case can't multiply its open function's types past the limit" {
+  parameters = List.filled_by(40, i => "T{i}").join(", ")
+  open = "record Wide[{parameters}] \{} open fn f[T]() -> Wide[{"T, ".repeat(40)}]"
+  expect refusal("{open} fn f for Wide[{parameters}]() \{}")
+    == "this needs a type of over 1000 names"
+}

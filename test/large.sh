@@ -55,6 +55,14 @@ expect_functions 2
 echo "fn main() { let a = 1$(repeated ' + 1' 200000) }" > in.gen
 expect_refusal 'more than 1000 levels deep'
 
+echo 'a needed type that doubles at each call'
+cat > in.gen <<END
+record Pair[A, B] { a: A, b: B }
+fn half[T](both: Pair[T, T]) -> T { both.a }
+fn main() { let x: Int = $(repeated 'half(' 900)1$(repeated ')' 900) }
+END
+expect_refusal 'over 1000 names'
+
 echo 'the largest type that can be allowed'
 cat > in.gen <<END
 fn f[T](x: T) { if let y = some(some(x)) { print("ok") } }
