@@ -28,5 +28,11 @@ expect_text out hello
 expect_exit 2 "$PROGRAM" run missing
 expect_text err 'no such file or folder'
 
+on_full_disk() { timeout 20 "$PROGRAM" "$@" > /dev/full; }
+
+echo 'fn main() { while true { print("more") } }' > endless.gen
+expect_exit 2 on_full_disk run endless.gen
+expect_text err 'the disk is full'
+
 expect_exit 0 "$PROGRAM" --help
 expect_text out usage
