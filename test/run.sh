@@ -30,6 +30,11 @@ expect_text err 'no such file or folder'
 
 on_full_disk() { timeout 20 "$PROGRAM" "$@" > /dev/full; }
 
+for command in build report run; do
+  expect_exit 2 on_full_disk "$command" hello.gen
+  expect_text err 'the disk is full'
+done
+
 echo 'fn main() { while true { print("more") } }' > endless.gen
 expect_exit 2 on_full_disk run endless.gen
 expect_text err 'the disk is full'
