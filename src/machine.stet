@@ -17,8 +17,8 @@ pub table Fault    | message: Str {
 type Frame { function: InstanceId, base: Size, next: Size = 0 }
 type Stack { words: List<Word> = [] }
 
-// Runs main, and passes each line that it prints to `print`.
-pub fn run(functions: [Function], print: fn(Str)) {
+// Runs main, and passes each line that it prints to `print`. If that fails, the program stops.
+pub fn run<E>(functions: [Function], print: fn(Str) fails E) {
   var stack = Stack {}, callers = List<Frame>()
   var frame = stack.enter(functions, concrete.main_id)
   loop {

@@ -6,7 +6,7 @@ import ./compiler
 import ./concrete { Program }
 import ./emitter
 import ./generic
-import ./machine
+import ./machine { Fault }
 import ./report
 import ./stamper { Limits }
 
@@ -69,7 +69,8 @@ fn build(file: cli.File, out: cli.File?, program: Program) {
 }
 
 fn run(program: Program) {
-  machine.run(bytecode.lower(program), line => Console.print(line)) catch fault {
+  functions = bytecode.lower(program)
+  io.with_stdout(add => machine.run(functions, line => add("{line}\n"))) catch Fault(fault) {
     fail Failure {
       exit_code: program_fault,
       message: "stamp: the program stopped: {fault.message}",
