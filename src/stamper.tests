@@ -80,6 +80,21 @@ test "a record whose types grow stops too" {
     """
 }
 
+test "a chain shows which of many type arguments grows" {
+  code = """
+    fn main() \{ f[Int, Int, Int, Int, Int, Int]() }
+    fn f[A, B, C, D, E, F]() \{ f[A, B, C, D, E, Box[F]]() }
+    """
+
+  expect outcome(code, Limits { max_names: 9 }).replace("Int, ", "") == """
+    t:2:28: types keep growing: one combination has over 9 names (--max-names)
+      t:1:13: main needs f[Int]
+      t:2:28: f[Int] needs f[Box[Int]]
+      t:2:28: f[Box[Int]] needs f[Box[Box[Int]]]
+      t:2:28: f[Box[Box[Int]]] needs f[Box[Box[Box[Int]]]]
+    """
+}
+
 test "types that double, branch or grow through other functions stop quickly, with a short chain" {
   body = each("f[Pair[T, T]]()", "f[Box[T]](); f[Option[T]]()", "g[Option[T]]()")
   refusal = outcome("fn main() \{ f[Int]() } fn f[T]() \{ {body} } fn g[T]() \{ f[T]() }")
