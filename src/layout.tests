@@ -28,6 +28,11 @@ test "a record can't contain itself, even through a generic one" {
   expect size_of("Knot", "record Knot \{ inner: Knot }").ends_with("Knot contains Knot")
 }
 
+test "a message names a record in full" {
+  knot = "Knot[Pair[Pair[Pair[Int, Bool], Int], Int]]"
+  expect size_of(knot, "record Knot[T] \{ inner: Knot[T] }").ends_with("{knot} contains {knot}")
+}
+
 test "records that double in size stop at the limit" {
   var records = "record R0 \{ a: Int }"
   for level in 1..=70 {

@@ -137,8 +137,8 @@ test "a generated program is refused just when a type is too large, with a true 
   expect fits and program.instances.size == needed.size
 }
 
-// Follows the chain from main in the model. Since it leaves out steps and names, that keeps every
-// combination that it could have reached.
+// Follows the chain from main in the model. Since it leaves out steps, that keeps every combination
+// that it could have reached. Only the one that's too large may be shortened.
 fn expect_true_chain(sample: Sample, refusal: Problem, max_names: Int) {
   (written, explicit) = (parser.parse(sample.source), parser.parse(sample.explicit))
   var reached: List<Type> = [census.named("main")]
@@ -149,11 +149,13 @@ fn expect_true_chain(sample: Sample, refusal: Problem, max_names: Int) {
         (user, some(used)) = text.cut_text(" needs ") else panic("a step has two parts")
         place = written.find_last_where(declaration => declaration.name.at <= at)
         reached.retain(
-          each => could_be(user, each)
+          each => user == each.written()
             and (each.name == "Option"
               or census.template(explicit, each).map(found => found.0) == place)
         )
-        reached = one_step_on(explicit, reached, max_names).filter(each => could_be(used, each))
+        reached = one_step_on(explicit, reached, max_names).filter(
+          each => used == each.written() or (each.name_count() > max_names and could_be(used, each))
+        )
       }
     }
   }
@@ -168,8 +170,11 @@ fn one_step_on(declarations: List<Declaration>, users: [Type], max_names: Int) -
   Map.of(needed, each => (each.written(), each)).values()
 }
 
-// In a title, `...` stands for any text.
-fn could_be(title: Str, candidate: Type) -> Bool { fills_in(title, candidate.written()) }
+// In a title, `...` stands for any text, but each type argument is at least named.
+fn could_be(title: Str, candidate: Type) -> Bool {
+  fills_in(title, candidate.written())
+    and candidate.arguments.all(each => title.contains(each.name))
+}
 
 fn fills_in(pattern: Str, text: Str) -> Bool {
   (start, some(rest)) = pattern.cut_text("...") else return pattern == text
