@@ -33,7 +33,9 @@
 - A plain definition keeps its name. A copy is named like `swap_Int_Text`, with a number added if
   that's taken.
 - Rows of the report with equal growth are ordered by copies, most first, and then as in the source.
-- A chain shows each place in the source at most three times, and always shows its last step.
+- A chain from main shows each need in the source at most three times, and always shows its last
+  step. An Option's need for its item counts separately. Only a combination that's over
+  `--max-names` is shortened.
 - Compiling stops at the first mistake. `build` then leaves its output file alone, and it never
   replaces its source.
 - Overflow, division by zero and a full stack stop a running program. The message names no function,

@@ -17,7 +17,6 @@ pub data Instance {
 }
 
 pub const main_id: InstanceId = 0
-pub const names_in_a_message = 12
 
 pub data Program {
   definitions: List<Definition>,

@@ -1,6 +1,6 @@
 // Works out the size of every type. A record holds its fields in line, and an Option is a pointer.
 import graph { Graph }
-import ./concrete { Instance, InstanceId, Program, names_in_a_message }
+import ./concrete { Instance, InstanceId, Program }
 import ./generic { Form }
 import ./problem { Problem, Step }
 
@@ -91,7 +91,7 @@ fn words_in(program: Program, sizes: [Size], id: InstanceId) -> Size {
   }
 
   if words > max_words {
-    message = "`{program.title(id, names_in_a_message)}` takes over {max_words} words"
+    message = "`{program.title(id)}` takes over {max_words} words"
     fail Problem { at: program.definition_of(id).at, message }
   }
 
@@ -173,7 +173,7 @@ proof fn keeps_earlier_sizes(
 }
 
 fn contains_itself(program: Program, cycle: [InstanceId]) -> Problem {
-  titles = cycle.map(id => program.title(id, names_in_a_message))
+  titles = cycle.map(id => program.title(id))
   var chain = List<Step>()
   for position, id in cycle {
     next = (position + 1) % cycle.size

@@ -3,7 +3,7 @@ part proofs/stamper
 
 import ./catalog { Catalog }
 import ./combinations { Combinations }
-import ./concrete { Combination, CombinationId, Instance, InstanceId, names_in_a_message }
+import ./concrete { Combination, CombinationId, Instance, InstanceId }
 import ./generic { BuiltIn, Definition, DefinitionId, Term, Use }
 import ./needs
 import ./problem { Problem, Step }
@@ -15,6 +15,10 @@ pub data Limits {
 
 // A chain shows each place in the source this many times, which is enough to see a pattern.
 const max_repeats = 3
+
+// A combination that's over the limit can be huge, so a chain shows only the start of each
+// argument.
+const names_shown_per_argument = 11
 
 // Which instance first needed another, and where.
 type Cause { needed_by: InstanceId, at: Size }
@@ -279,12 +283,15 @@ fn Stamper.place(self, id: InstanceId) -> Size {
 }
 
 fn Stamper.title(self, id: InstanceId) -> Text {
-  concrete.title(
-    @definitions,
-    @combinations.catalog.keys,
-    @instances[id].combination,
-    names_in_a_message,
-  )
+  all = @combinations.catalog.keys
+  combination = @instances[id].combination
+  name_count = if @combinations.name_counts[combination] > @limits.max_names {
+    1 + names_shown_per_argument * all[combination].arguments.size
+  } else {
+    Int.max_value()
+  }
+
+  concrete.title(@definitions, all, combination, name_count)
 }
 
 // Returns a problem with an instance, along with the chain of needs from main to it.
