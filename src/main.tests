@@ -9,6 +9,7 @@ fn with_tool(scene: fn()) {
     ("units.gen", units),
     ("endless.gen", endless),
     ("wrong.gen", "fn main() \{ print(1) }"),
+    ("marked.gen", "\u{feff}fn main() \{ print(1) }"),
     ("fault.gen", `fn main() { print("before"); print(to_text(1 / 0)) }`),
   ]
 
@@ -36,6 +37,13 @@ test "each kind of failure has its exit code" with scenarios {
       stdout: "before\n",
       stderr: "stamp: the program stopped: division by zero\n",
     }
+  })
+}
+
+test "a byte-order mark is skipped, and isn't a column" with scenarios {
+  with_tool(() => {
+    expect run_command("run marked.gen").stderr
+      == "marked.gen:1:19: expected `Text`, but this is `Int`\n"
   })
 }
 
