@@ -47,7 +47,6 @@ const symbols: List<Text> = [
 // The last token is always an `end`.
 pub fn tokenize(source: Str) -> List<Token> {
   var input = scan.new(source, scan.Comments { line: "//" }), tokens = List<Token>()
-  _ = input.eat("\u{feff}")
   loop {
     gap_start = input.offset()
     _ = input.skip_to_token()

@@ -11,6 +11,7 @@ import ./report
 import ./stamper { Limits }
 
 const defaults = Limits {}
+const byte_order_mark = "\u{feff}"
 
 // Replaces generic functions and records with concrete copies, and merges identical ones.
 data Options {
@@ -87,7 +88,8 @@ fn perform(options: Options) {
     :build(named, _) | :report(named) | :run(named) => named
   }
 
-  source = io.read_text(file.path())
+  contents = io.read_text(file.path())
+  source = contents.trim_prefix(byte_order_mark)
   program = compile(file, source, options)
   match options.command {
     :build(_, Build { out }) => {
