@@ -94,6 +94,11 @@ test "generated programs need recursive definitions, and open functions with no 
   expect needed.has("make for Pair") and needed.has("label for Pair")
 }
 
+test "a copy that was merged away gets no bytecode" {
+  program = compile(`fn f[T]() { print("a") } fn main() { f[Int](); f[Bool](); f[Text]() }`)
+  expect bytecode.lower(program).count(function => not function.instructions.is_empty()) == 2
+}
+
 test "damaged source is refused, or compiled to a valid program" (position: u16, byte: u8?) {
   var bytes = copy sorting.bytes
   at = Int(position) % bytes.size
