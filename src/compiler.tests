@@ -18,6 +18,10 @@ fn printed_by(program: concrete.Program) -> List<Text> {
   lines
 }
 
+fn instruction_count(program: concrete.Program) -> Int {
+  bytecode.lower(program).sum(function => function.instructions.size)
+}
+
 // `explicit` is the same program, in a spelling that the reference interpreter can run.
 fn expect_rules_to_hold(source: Str, explicit: Str) {
   program = compile(source, roomy)
@@ -33,6 +37,9 @@ fn expect_rules_to_hold(source: Str, explicit: Str) {
   declarations = parser.parse(output)
   expect declarations.all(declaration => declaration.type_parameters.is_empty())
   expect recompiled.ids().count(id => recompiled.is_in_output(id)) == declarations.size
+
+  // What's run at once is no larger than what's written.
+  expect instruction_count(program) == instruction_count(recompiled)
 
   // The report's last figure is the size of the output.
   size = report.report(program, source).words().list().reversed()[2]
