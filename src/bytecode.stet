@@ -36,12 +36,13 @@ type Builder {
   function: Function = Function {},
 }
 
-// Returns an entry for each instance, which is empty if that's a type.
+// Returns an entry for each instance, which is empty if that's a type or was merged away.
 pub fn lower(program: Program) -> List<Function> {
   List.filled_by(program.instances.size, id => lower_instance(program, id))
 }
 
 fn lower_instance(program: Program, id: InstanceId) -> Function {
+  if not program.is_in_output(id) { return Function {} }
   definition = program.definition_of(id)
   :function(body) = definition.form else return Function {}
 
