@@ -21,5 +21,26 @@ expect_quick() {
 }
 
 expect_quick variables "fn f() { let a = 1; $(many 'let v# = a; ') }"
+expect_quick parameters "fn f() {} fn g($(many 'p#: Unit, ')) { $(many 'p#; ') }"
+expect_quick fields "record R { $(many 'f#: Unit, ') }
+  fn f() { let r = R($(many 'f#: {}, ')); $(many 'r.f#; ') }"
+expect_quick 'type parameters' "fn f() {} record R[$(many 'T#, ')] { $(many 'f#: T#, ') }"
+expect_quick 'records and cases' "open fn g[T]() $(many 'record R# {} fn g for R#() {} ' 90000)
+  fn f() { $(many 'g[R#](); ' 90000) }"
+
+# Forty functions, each with a long block inside 450 levels of one kind of expression.
+expect_quick_inside() {
+  block="{ $(many 'print(t); ' 10000) 1 }"
+  nest="$(many "$1" 450)$block$(many "$2" 450)"
+  expect_quick "$1 ... $2" "record R { n: Int } fn id[T](a: T) -> T { a } fn f() {}
+    $(for i in $(seq 40); do echo "fn g$i(t: Text) -> Int { $nest }"; done)"
+}
+
+expect_quick_inside 'R(n: ' ').n'
+expect_quick_inside 'id(' ')'
+expect_quick_inside '(1 + ' ')'
+expect_quick_inside '{ let a = ' '; a }'
+expect_quick_inside 'if true { ' ' } else { 0 }'
+expect_quick_inside 'if let a = some(' ') { a } else { 0 }'
 
 exit $status
