@@ -31,6 +31,7 @@ pub data Function {
 
 type Builder {
   program: read Program,
+  field_bounds: [List<Size>],  // For each instance.
   links: [InstanceId],
   offsets: Map<UseId, Size> = Map(),
   function: Function = Function {},
@@ -38,15 +39,28 @@ type Builder {
 
 // Returns an entry for each instance, which is empty if that's a type or was merged away.
 pub fn lower(program: Program) -> List<Function> {
-  List.filled_by(program.instances.size, id => lower_instance(program, id))
+  field_bounds = program.ids().map(id => field_bounds_of(program, id))
+  program.ids().map(id => lower_instance(program, field_bounds, id))
 }
 
-fn lower_instance(program: Program, id: InstanceId) -> Function {
+// Returns the word at which each of a record's fields begins, and then the record's size.
+fn field_bounds_of(program: Program, id: InstanceId) -> List<Size> {
+  if program.definition_of(id).form is not :record { return [] }
+  var bounds: List<Size> = [0], end: Size = 0
+  for field in program.instances[id].links {
+    end += program.instances[field].words
+    bounds.push(end)
+  }
+
+  bounds
+}
+
+fn lower_instance(program: Program, field_bounds: [List<Size>], id: InstanceId) -> Function {
   if not program.is_in_output(id) { return Function {} }
   definition = program.definition_of(id)
   :function(body) = definition.form else return Function {}
 
-  var builder = Builder { program, links: program.instances[id].links }
+  var builder = Builder { program, field_bounds, links: program.instances[id].links }
   for parameter in 0..definition.member_count { builder.reserve(parameter) }
   builder.function.argument_words = builder.function.frame_words
   builder.lower(body)
@@ -99,8 +113,9 @@ fn Builder.lower(edit self, code: Code) {
     :construct(_, parts) | :block(parts) => @lower_all(parts)
     :field(record_type, position, record) => {
       @lower(record)
-      sizes = @program.instances[@links[record_type]].links.map(id => @program.instances[id].words)
-      @emit(:keep_field(sizes[..position].sum(), sizes[position], sizes[position + 1..].sum()))
+      bounds = @field_bounds[@links[record_type]]
+      (start, end) = (bounds[position], bounds[position + 1])
+      @emit(:keep_field(start, end - start, @words(record_type) - end))
     }
     :absent(_) => @emit(:push(:absent))
     :present(item_type, item) => {

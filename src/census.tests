@@ -94,8 +94,8 @@ fn Walk.type_of(edit self, expression: Expression, scope: Scope) -> Type {
       result = @declarations[position].result else return named("Unit")
       resolve(result, bindings)
     }
-    :construct(record, fields) => {
-      for (_, value) in fields { _ = @type_of(value, scope) }
+    :construct(record, _, values) => {
+      for value in values { _ = @type_of(value, scope) }
       @need(resolve(record, scope))
     }
     :field(value, name) => {

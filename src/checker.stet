@@ -6,15 +6,11 @@ import ./generic {
   BuiltIn, Code, Definition, DefinitionId, Program, Term, TooManyNames, Use, UseId,
 }
 import ./problem { Problem }
+import ./scope { Scope }
 import ./signatures
 import ./syntax { Declaration, Expression, Name, Operator, TypeName }
 
-type Checker {
-  program: read Program,
-  type_parameters: List<Text>,
-  uses: List<Use>,
-  scope: List<UseId>,  // The variables that are visible, with the newest last.
-}
+type Checker { program: read Program, function: read Definition, uses: List<Use>, scope: Scope }
 
 type Typed { code: Code, term: Term }
 
@@ -35,12 +31,8 @@ pub fn check(declarations: [Declaration]) -> Program {
 }
 
 fn with_body(program: Program, function: Definition, body: Expression) -> Definition {
-  var checker = Checker {
-    program,
-    type_parameters: function.type_parameters,
-    uses: function.uses,
-    scope: List.filled_by(function.member_count, position => UseId(position)),
-  }
+  var checker = Checker { program, function, uses: function.uses, scope: Scope.new() }
+  for id, parameter in function.members() { checker.scope.add(parameter.name, id) }
 
   typed = checker.check(body, function.result()) catch TooDeep(_) {
     fail problem.nested_too_deeply(body.at)
@@ -51,10 +43,10 @@ fn with_body(program: Program, function: Definition, body: Expression) -> Defini
 
 fn unit(take code: Code) -> Typed { Typed { code, term: BuiltIn.unit.term() } }
 
-fn Checker.show(self, term: Term) -> Text { @program.show(term, @type_parameters) }
+fn Checker.show(self, term: Term) -> Text { @program.show(term, @function.type_parameters) }
 
 fn Checker.resolve(self, written: TypeName) -> Term {
-  signatures.resolve(@program, written, @type_parameters)
+  signatures.resolve(@program, written, @function)
 }
 
 fn Checker.mismatch(self, at: Size, wanted: Str, found: Term) -> Problem {
@@ -69,13 +61,12 @@ fn Checker.add_use(edit self, at: Size, term: Term) -> UseId {
 fn Checker.add_variable(edit self, name: Name, term: Term, is_var: Bool) -> UseId {
   id = @uses.size
   @uses.push(Use { at: name.at, term, name: name.text, is_var })
-  @scope.push(id)
+  @scope.add(name.text, id)
   id
 }
 
 fn Checker.variable(self, at: Size, name: Str) -> UseId {
-  @scope.last_where(id => @uses[id].name == name)
-    else fail Problem { at, message: "there's no variable called `{name}`" }
+  @scope.find(name) else fail Problem { at, message: "there's no variable called `{name}`" }
 }
 
 fn Checker.check(edit self, expression: Expression, wanted: Term?) -> Typed {
@@ -101,7 +92,7 @@ fn Checker.infer(edit self, expression: Expression, hint: Term?) -> Typed {
       Typed { code: :load(id), term: @uses[id].term }
     }
     :call(function, arguments) => @call(function, arguments, hint)
-    :construct(record, fields) => @construct(record, fields, hint)
+    :construct(record, fields, values) => @construct(record, fields, values, hint)
     :field(record, name) => @field(record, name)
     :absent(written) => {
       known: Term? = if written is some(name) { @resolve(name) } else { item_of(hint) }
@@ -123,9 +114,10 @@ fn Checker.infer(edit self, expression: Expression, hint: Term?) -> Typed {
     :unwrap(name, subject, then, otherwise) => {
       option = @check(subject, none)
       item = item_of(option.term) else fail @mismatch(subject.at, "an `Option`", option.term)
+      outer_size = @scope.size()
       id = @add_variable(name, item, is_var: false)
       yes = @check(then, hint)
-      _ = @scope.pop()
+      @scope.truncate(outer_size)
       no = @check(otherwise, yes.term)
       Typed { code: :unwrap(id, take option.code, take yes.code, take no.code), term: no.term }
     }
@@ -158,7 +150,7 @@ fn item_of(option: Term?) -> Term? {
 }
 
 fn Checker.block(edit self, statements: [Expression], hint: Term?) -> Typed {
-  outer_size = @scope.size
+  outer_size = @scope.size()
   var codes = List<Code>(), term = BuiltIn.unit.term()
   for position, statement in statements {
     is_last = position == statements.size - 1
@@ -200,8 +192,7 @@ fn Checker.operate(edit self, operator: Operator, operands: [Expression]) -> Typ
 fn Checker.field(edit self, record: Expression, name: Name) -> Typed {
   typed = @check(record, none)
   if typed.term is :applied(id, arguments)
-      and @program.definitions[id].members().find_where(use => use.name == name.text)
-        is some(position) {
+      and @program.definitions[id].positions.get(name.text) is some(position) {
     term = @program.definitions[id].uses[position].term.instance(arguments)
     return Typed { code: :field(@add_use(name.at, typed.term), position, take typed.code), term }
   }
@@ -227,17 +218,18 @@ fn Checker.call(edit self, function: TypeName, arguments: [Expression], hint: Te
 fn Checker.construct(
   edit self,
   record: TypeName,
-  fields: [(Name, Expression)],
+  fields: [Name],
+  values: [Expression],
   hint: Term?,
 ) -> Typed {
   name = record.name
   not_a_record = Problem { at: name.at, message: "`{name.text}` isn't a record" }
-  if @type_parameters.has(name.text) { fail not_a_record }
+  if @function.positions.has(name.text) { fail not_a_record }
   id = signatures.find(@program, name)
   if @program.definitions[id].form is not :record { fail not_a_record }
 
   field_names = @program.definitions[id].members().map(use => use.name)
-  if fields.map(field => field.0.text) != field_names {
+  if fields.map(field => field.text) != field_names {
     listed = field_names.join(", ")
     fail Problem {
       at: name.at,
@@ -246,7 +238,7 @@ fn Checker.construct(
   }
 
   gives = generic.with_own_parameters(id, @program.definitions[id].type_parameters.size)
-  (codes, types) = @apply(id, record, fields.map(field => field.1), gives, hint)
+  (codes, types) = @apply(id, record, values, gives, hint)
   term = Term.applied(id, types)
   Typed { code: :construct(@add_use(name.at, term), codes), term }
 }

@@ -25,6 +25,7 @@ pub data Definition {
   name: Text,
   type_parameters: List<Text>,
   member_count: Size,
+  positions: Map<Text, Size>,  // Of each type parameter and member. Their names differ in case.
   uses: List<Use>,
   form: Form,
 }

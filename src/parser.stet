@@ -235,14 +235,14 @@ fn Parser.variable_or_call(edit self) -> Form {
 fn Parser.construction(edit self) -> Form {
   record = @type_name()
   @skip("(")
-  var fields = List<(Name, Expression)>()
+  var fields = List<Name>(), values = List<Expression>()
   while @has_item(fields.size, ")") {
-    name = @name()
+    fields.push(@name())
     @skip(":")
-    fields.push((name, @expression()))
+    values.push(@expression())
   }
 
-  :construct(record, fields)
+  :construct(record, fields, values)
 }
 
 fn Parser.keyword_or_bracket(edit self) -> Form {

@@ -95,9 +95,9 @@ fn Interpreter.evaluate(edit self, expression: Expression, edit variables: Varia
       values = arguments.map(argument => @evaluate(argument, edit variables))
       @call(census.resolve(function, @types), values)
     }
-    :construct(record, fields) => :record(
+    :construct(record, fields, values) => :record(
       record.name.text,
-      fields.map(field => (copy field.0.text, @evaluate(field.1, edit variables))),
+      List.filled_by(fields.size, i => (copy fields[i].text, @evaluate(values[i], edit variables))),
     )
     :field(record, name) => {
       :record(_, fields) = @evaluate(record, edit variables) else panic("not a record")

@@ -54,7 +54,7 @@ fn nodes_in(expression: Expression) -> Int {
     :literal(_) | :variable(_) | :absent(_) => 0
     :field(x, _) | :present(x) | :declare(_, _, _, x) | :assign(_, x) => nodes_in(x)
     :call(_, xs) | :operate(_, xs) | :block(xs) => xs.sum(x => nodes_in(x))
-    :construct(_, fields) => fields.sum(field => nodes_in(field.1))
+    :construct(_, _, values) => values.sum(value => nodes_in(value))
     :repeat(x, y) => nodes_in(x) + nodes_in(y)
     :branch(x, y, z) | :unwrap(_, x, y, z) => nodes_in(x) + nodes_in(y) + nodes_in(z)
   }

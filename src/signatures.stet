@@ -35,30 +35,36 @@ fn built_in_definition(built_in: BuiltIn) -> Definition {
     name: built_in.type_name,
     type_parameters: [],
     member_count: 0,
+    positions: Map(),
     uses: [],
     form: :built_in(built_in),
   }
 
   if built_in is not :option { return plain }
-  Definition { ..plain, type_parameters: ["T"], uses: [Use { at: 0, term: :parameter(0) }] }
+  Definition {
+    ..plain,
+    type_parameters: ["T"],
+    positions: Map.of_pairs([("T", 0)]),
+    uses: [Use { at: 0, term: :parameter(0) }],
+  }
 }
 
 fn already_defined(name: Name) -> Problem {
   Problem { at: name.at, message: "`{name.text}` is already defined" }
 }
 
-fn check_distinct(names: [Name]) {
-  var seen = Set<Text>()
-  for name in names {
-    if seen.has(name.text) { fail already_defined(name) }
-    seen.add(name.text)
+fn add_positions(edit positions: Map<Text, Size>, names: [Name]) {
+  for position, name in names {
+    if positions.has(name.text) { fail already_defined(name) }
+    positions[name.text] = position
   }
 }
 
 fn add_name(edit program: Program, declaration: Declaration) {
   name = declaration.name
-  check_distinct(declaration.type_parameters)
-  check_distinct(declaration.members.map(member => member.name))
+  var positions = Map<Text, Size>()
+  add_positions(edit positions, declaration.type_parameters)
+  add_positions(edit positions, declaration.members.map(member => member.name))
   if declaration.form is :open_function and declaration.type_parameters.size != 1 {
     fail Problem { at: name.at, message: "an open function has exactly one type parameter" }
   }
@@ -77,6 +83,7 @@ fn add_name(edit program: Program, declaration: Declaration) {
     name: title,
     type_parameters: declaration.type_parameters.map(parameter => parameter.text),
     member_count: declaration.members.size,
+    positions,
     uses: [],
     form: match declaration.form {
       :record => :record
@@ -89,15 +96,12 @@ fn add_name(edit program: Program, declaration: Declaration) {
 fn signature(program: Program, declaration: Declaration, definition: Definition) -> List<Use> {
   var uses = List<Use>()
   for member in declaration.members {
-    term = resolve(program, member.type_name, definition.type_parameters)
+    term = resolve(program, member.type_name, definition)
     uses.push(Use { at: member.type_name.name.at, term, name: member.name.text })
   }
 
   if declaration.result is some(written) {
-    uses.push(Use {
-      at: written.name.at,
-      term: resolve(program, written, definition.type_parameters),
-    })
+    uses.push(Use { at: written.name.at, term: resolve(program, written, definition) })
   } else if declaration.form is not :record {
     uses.push(Use { at: definition.at, term: BuiltIn.unit.term() })
   }
@@ -116,9 +120,9 @@ pub fn check_count(name: Name, noun: Str, wanted: Size, given: Size) {
   fail Problem { at: name.at, message: "`{name.text}` takes {amount}, not {given}" }
 }
 
-// Resolves a type that's written where these type parameters are in scope.
-pub fn resolve(program: Program, written: TypeName, type_parameters: [Text]) -> Term {
-  if type_parameters.find(written.name.text) is some(position) {
+// Resolves a type that's written inside `owner`, whose type parameters are in scope.
+pub fn resolve(program: Program, written: TypeName, owner: Definition) -> Term {
+  if owner.positions.get(written.name.text) is some(position) {
     check_count(written.name, "type argument", 0, written.arguments.size)
     return :parameter(position)
   }
@@ -126,7 +130,7 @@ pub fn resolve(program: Program, written: TypeName, type_parameters: [Text]) -> 
   id = find(program, written.name)
   wanted = program.definitions[id].type_parameters.size
   check_count(written.name, "type argument", wanted, written.arguments.size)
-  :applied(id, written.arguments.map(argument => resolve(program, argument, type_parameters)))
+  :applied(id, written.arguments.map(argument => resolve(program, argument, owner)))
 }
 
 fn add_case(edit program: Program, id: DefinitionId, name: Name, target: Name) {

@@ -29,7 +29,7 @@ pub type Form =
   | literal(Literal)
   | variable(Text)
   | call(function: TypeName, arguments: List<Expression>)
-  | construct(record: TypeName, fields: List<(Name, Expression)>)
+  | construct(record: TypeName, fields: List<Name>, values: List<Expression>)
   | field(record: Expression, field: Name)
   | absent(item_type: TypeName?)
   | present(Expression)
