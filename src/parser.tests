@@ -24,6 +24,27 @@ expect body("a - b - c * -d.x") == "(- (- a b) (* c (- d.x)))"
 expect body("not a == b and c or d") == "(or (and (not (== a b)) c) d)"
 expect body("(a + b) * f[Int](c, d,).x") == "(* (+ a b) f(c d).x)"
 
+// From README.md, loosest first. The emitter and the models share the parser's table, so none of
+// them would notice a mistake in it.
+const levels: List<Text> = ["or", "and", "not", "== != < <= > >=", "++", "+ -", "* / %"]
+
+fn level_of(symbol: Str) -> Size {
+  levels.find_where(level => level.words().has(symbol)) else panic("it's an operator")
+}
+
+test "every pair of operators groups as README.md says" {
+  infixes = levels.filter(level => level != "not").join(" ")
+  for x in infixes.words() {
+    expect body("-a {x} b") == "({x} (- a) b)"
+    expect body("not a {x} b")
+      == if level_of(x) > level_of("not") { "(not ({x} a b))" } else { "({x} (not a) b)" }
+    for y in infixes.words() {
+      expect body("a {x} b {y} c")
+        == if level_of(y) > level_of(x) { "({x} a ({y} b c))" } else { "({y} ({x} a b) c)" }
+    }
+  }
+}
+
 test "a line break ends a statement, unless the statement is unfinished" {
   expect body("a\n-b") == "a; (- b)"
   expect body("a\n(b)") == "a; b"
