@@ -62,6 +62,11 @@ fn compile(file: cli.File, source: Str, options: Options) -> Program {
 }
 
 fn build(file: cli.File, out: cli.File?, program: Program) {
+  // The source is never replaced.
+  claim before io.save_or_print(saved, _) {
+    if saved is some(target) { io.is_same_file(file.path(), target) returned false }
+  }
+
   if out is some(target) and io.is_same_file(file.path(), target.path()) {
     fail Failure { exit_code: unusable_file, message: "stamp: the output would replace the source" }
   }
