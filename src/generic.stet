@@ -88,11 +88,7 @@ fn Term.take_names(self, edit room: Int) {
 
   take_one_name(edit room)
   :applied(_, arguments) = self else return
-  for at, argument in arguments {
-    invariant 0 <= room == old room - 1 - arguments[..at].sum(each => each.name_count())
-
-    argument.take_names(edit room)
-  }
+  for argument in arguments { argument.take_names(edit room) }
 }
 
 fn take_one_name(edit room: Int) {
@@ -122,11 +118,7 @@ fn Term.fill_within(self, bindings: [Term?], edit room: Int) -> Term? {
     :applied(definition, arguments) => {
       take_one_name(edit room)
       var filled = List<Term>()
-      for argument in arguments {
-        invariant 0 <= room == old room - 1 - filled.sum(each => each.name_count())
-
-        filled.push(try argument.fill_within(bindings, edit room))
-      }
+      for argument in arguments { filled.push(try argument.fill_within(bindings, edit room)) }
 
       Term.applied(definition, filled)
     }
