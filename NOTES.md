@@ -9,6 +9,11 @@
   functions. Otherwise `Box[Meters]` could never share code with `Box[Seconds]`.
 - **What is the limit on growing types?** The spec gives no number, so there are defaults that
   options can change.
+- **Should the total size of the copies be limited too?** Here only their number is, and all are
+  made before any is merged. So 16,384 copies of a function of 1,000 variables take about 650 MB.
+  A limit on size would show a chain before memory ran out, but refuse some programs that fit.
+- **Should a running program's texts and Options be limited?** Here only its stack is, so one that
+  keeps doubling a text uses up the computer's memory. The alternative is a fault at some size.
 
 ## Rules that must always hold
 1. My compiled program does what my generic program says.
@@ -40,6 +45,10 @@
   replaces its source.
 - Overflow, division by zero and a full stack stop a running program. The message names no function,
   since merging may have replaced it. Division rounds toward zero, and texts compare by their bytes.
-- These fixed limits keep the compiler and the runtime from crashing: 1,000 levels of nesting (each
-  operator in a row counts as one), 1,000 names in a type inside a body or in a case's signature,
-  2^20 words in a value, and 1,000,000 calls or 2^24 words on the stack.
+- A running program stops if its output can't be written. Output to a pipe or a file is buffered, so
+  its last lines are lost if it's killed.
+- A number has no sign of its own, so the smallest Int is written `-9223372036854775807 - 1`.
+- An expression that goes on to another line has its operator before the break, even in parentheses.
+- These limits are fixed: 1,000 levels of nesting (each operator in a row counts as one), 1,000
+  names in the type of an expression or in a type in a case's signature, 2^20 words in a value, and
+  1,000,000 calls or 2^24 words on the stack.

@@ -14,8 +14,8 @@ value.
     tmp/stamp report examples/sorting.gen                 # print just the report
     tmp/stamp run examples/endless.gen                    # refused, with the chain that grows
 
-The exit code is 1 if the program is refused, 2 for a wrong option or a file that can't be used, and
-3 if the program stops with a fault.
+The exit code is 1 if the program is refused, 2 for a wrong option, a file that can't be used or
+output that can't be written, and 3 if the program stops with a fault.
 
 ## Merging
 Two records are merged if they hold the same kinds of value in the same order and nesting. Two
@@ -90,6 +90,10 @@ copies. They don't cover parsing and type checking before that, nor the output's
 the runtime and the report after it. Nor do they say that a valid program is accepted, or that
 compiling ends.
 
+Two smaller things are proved too:
+- Putting type arguments into a type never gives the type checker one of over 1,000 names.
+- `build` only saves to a file after finding that it isn't the source.
+
 **Checked on every compilation,** by a check that's proved: a copy is only replaced by one that has
 the same code and size, and whose types and callees are the same after merging. It's proved that two
 copies which pass that check never differ, however far their calls and fields are followed. If the
@@ -98,13 +102,14 @@ check failed, the compiler would stop and write nothing.
 **Only tested,** on generated programs. Those have recursive functions and records, growing types,
 and open functions whose case is chosen by an argument, by the result or by a written type.
 - The compiled program prints what a separate interpreter of the generic source prints.
-- The output is a valid program with no type parameter, and with nothing left to merge.
+- The output is a valid program with no type parameter, and compiling it again merges nothing more.
 - The functions, records and Options that are made are just those that a separate model finds in
   the source. Inferred types give the same output as written ones.
 - A program that's within the limits is accepted. One whose types are too large is refused, and its
-  chain is a true one from main to such a type.
+  chain is a true one from main to such a type. Only that last type may be shortened.
+- `run` makes no more code than `build` writes.
 - The report's rows, their order and its three totals.
 
 **Only tested on fixed examples:** the parser (which the interpreter and the model share), the other
-refusals and their chains, run-time faults, the spelling of names, and the command's files and exit
-codes.
+refusals and their chains, run-time faults, the spelling of names, the command's files and exit
+codes, and the time that large sources take.
