@@ -1,45 +1,53 @@
 # Notes
 
 ## Open questions about the spec
-- **Which language is compiled, and into what?** The spec names neither. This compiler reads a small
-  language of its own, and writes the same language without generics, which its runtime runs.
-- **What is "the same layout"?** Here it's the same kinds of value in the same order and nesting,
-  whatever the records and fields are called. `Int` and `Bool` differ, though each takes one word.
-- **May copies of different definitions be merged?** Here they may, and so may plain records and
-  functions. Otherwise `Box[Meters]` could never share code with `Box[Seconds]`.
-- **What is the limit on growing types?** The spec gives no number, so there are defaults that
-  options can change.
-- **Should the total size of the copies be limited too?** Here only their number is, and all are
-  made before any is merged. So 16,384 copies of a function of 1,000 variables take about 650 MB.
-  A limit on size would show a chain before memory ran out, but refuse some programs that fit.
-- **Should a running program's texts and Options be limited?** Here only its stack is, so one that
-  keeps doubling a text uses up the computer's memory. The alternative is a fault at some size.
+None.
 
 ## Rules that must always hold
 1. My compiled program does what my generic program says.
-2. No type parameter remains in the output, and the output is a valid program.
+2. No type parameter remains in the output, even inside a function type or an anonymous function,
+   and the output is a valid program.
 3. Each combination that main needs is created once, and no other is created.
-4. Copies are merged only when their code, their layouts and the functions that they call agree.
-   When all of those agree, they are merged.
+4. Copies are merged only when their code, their layouts and the functions that they call or name
+   agree. When all of those agree, they are merged.
 5. Endlessly growing types stop at a limit, and I'm shown the chain that's responsible.
 6. The report's numbers describe the program that I got.
 7. A record's size is the sum of its fields' sizes, and merged records have the same size.
 8. No two definitions in the output have the same name.
+9. A function value does what its source says, with the values that it captured, both under `run`
+   and in the built program, whatever was merged.
+10. Copies that name functions which differ are never merged.
 
 ## Other rules that a user would notice
+- The compiler reads a small language of its own, and writes the same language without generics,
+  which its runtime runs.
+- The same layout means the same kinds of value in the same order and nesting, whatever the records
+  and fields are called. `Int` and `Bool` differ, though each takes one word.
+- Copies of different definitions may be merged, and so may plain records and functions.
+- The limits on growing types have defaults, which options can change.
+- The number of copies is limited, but not their total size, and all are made before any is merged.
+- A running program's stack is limited, but not its texts, Options and captured values.
 - Every body is type-checked, even one that main doesn't need. A missing case, a growing type or a
   record that contains itself is only refused if main needs it.
 - Code that can never run still counts as needed, as in an `if false`.
 - A type that's only named as a type argument, and never holds a value, gets no copy.
-- `Option[T]` stays built in, since it's one pointer whatever T is. Each Option that's needed, and
-  each use of an open function for a new type, counts toward `--max-copies`.
+- `Option[T]` and function types stay built in, since each is one word whatever it holds. Each one
+  that's needed, and each use of an open function for a new type, counts toward `--max-copies`.
+- A function type is needed wherever a value of it is held or called. No open function has a case
+  for one.
+- A name in parentheses is a value, so `(f)(1)` calls the variable `f` if there is one, whatever its
+  type, and the report counts it as a call of a value.
+- A needed type that's only partly known is used by calls and records too, as by a function's name.
+- Messages and the output leave out a function type's `-> Unit`.
 - Of merged copies, one from a plain definition survives if there is one, and otherwise the first
   that was found. The report charges the survivor's definition, so another's growth can be negative.
 - A plain definition keeps its name. A copy is named like `swap_Int_Text`, with a number added if
   that's taken.
+- The output adds a number to a variable's name if it could hide a function that the same definition
+  calls or names.
 - Rows of the report with equal growth are ordered by copies, most first, and then as in the source.
 - A chain from main shows each need in the source at most three times, and always shows its last
-  step. An Option's need for its item counts separately. Only a combination that's over
+  step. What an Option or a function type needs counts separately. Only a combination that's over
   `--max-names` is shortened.
 - Compiling stops at the first mistake. `build` then leaves its output file alone, and it never
   replaces its source.
