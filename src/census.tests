@@ -1,8 +1,9 @@
 // A slow model of what main needs, which shares only the parser with the compiler. It infers
 // nothing, so every type argument and every variable's type has to be written.
-import ./syntax { Declaration, Expression, TypeName }
+import ./syntax { Declaration, Expression, Reference, TypeName }
 
-// A type, or a function with its type arguments.
+// A type, or a function with its type arguments. A function type is named `fn`, and its result is
+// its last argument.
 pub data Type { name: Text, arguments: List<Type> = [] }
 
 // The type of each type parameter and variable. Their names differ in case, so they can't clash.
@@ -10,14 +11,38 @@ pub type Scope = Map<Text, Type>
 
 pub fn named(name: Str) -> Type { Type { name } }
 
+pub fn function_of(parameters: [Type], result: Type) -> Type {
+  Type { name: "fn", arguments: parameters + [result] }
+}
+
+pub fn Type.parameters(self) -> [Type] { @arguments[..@arguments.size - 1] }
+pub fn Type.result(self) -> Type { @arguments[@arguments.size - 1] }
+
 pub fn Type.written(self) -> Text {
+  if @name == "fn" {
+    start = "fn({@parameters().map(parameter => parameter.written()).join(", ")})"
+    return if @result().name == "Unit" { start } else { "{start} -> {@result().written()}" }
+  }
+
   if @arguments.is_empty() { return @name }
   "{@name}[{@arguments.map(argument => argument.written()).join(", ")}]"
 }
 
 pub fn Type.name_count(self) -> Int { 1 + @arguments.sum(argument => argument.name_count()) }
 
-pub fn resolve(written: TypeName, scope: Scope) -> Type {
+fn resolve(written: TypeName, scope: Scope) -> Type {
+  match written {
+    :named(reference) => resolve_name(reference, scope)
+    :function(_, parameters, result) =>
+      function_of(parameters.map(inner => resolve(inner, scope)), resolve_result(result, scope))
+  }
+}
+
+fn resolve_result(written: TypeName?, scope: Scope) -> Type {
+  if written is some(result) { resolve(result, scope) } else { named("Unit") }
+}
+
+pub fn resolve_name(written: Reference, scope: Scope) -> Type {
   if scope.get(written.name.text) is some(bound) { return bound }
   Type { name: written.name.text, arguments: written.arguments.map(inner => resolve(inner, scope)) }
 }
@@ -89,14 +114,13 @@ fn Walk.type_of(edit self, expression: Expression, scope: Scope) -> Type {
       for argument in arguments { _ = @type_of(argument, scope) }
       if function.name.text == "print" { return named("Unit") }
       if function.name.text == "to_text" { return named("Text") }
-      callee = @need(resolve(function, scope))
+      callee = @need(resolve_name(function, scope))
       (position, bindings) = template(@declarations, callee) else panic("no {callee.written()}")
-      result = @declarations[position].result else return named("Unit")
-      resolve(result, bindings)
+      resolve_result(@declarations[position].result, bindings)
     }
     :construct(record, _, values) => {
       for value in values { _ = @type_of(value, scope) }
-      @need(resolve(record, scope))
+      @need(resolve_name(record, scope))
     }
     :field(value, name) => {
       record = @need(@type_of(value, scope))

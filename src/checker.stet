@@ -8,7 +8,7 @@ import ./generic {
 import ./problem { Problem }
 import ./scope { Scope }
 import ./signatures
-import ./syntax { Declaration, Expression, Name, Operator, TypeName }
+import ./syntax { Declaration, Expression, Name, Operator, Reference, TypeName }
 
 type Checker { program: read Program, function: read Definition, uses: List<Use>, scope: Scope }
 
@@ -200,7 +200,7 @@ fn Checker.field(edit self, record: Expression, name: Name) -> Typed {
   fail Problem { at: name.at, message: "`{@show(typed.term)}` has no field `{name.text}`" }
 }
 
-fn Checker.call(edit self, function: TypeName, arguments: [Expression], hint: Term?) -> Typed {
+fn Checker.call(edit self, function: Reference, arguments: [Expression], hint: Term?) -> Typed {
   name = function.name
   if syntax.built_in_function(name.text) is some(operator) {
     signatures.check_count(name, "type argument", 0, function.arguments.size)
@@ -217,7 +217,7 @@ fn Checker.call(edit self, function: TypeName, arguments: [Expression], hint: Te
 
 fn Checker.construct(
   edit self,
-  record: TypeName,
+  record: Reference,
   fields: [Name],
   values: [Expression],
   hint: Term?,
@@ -247,7 +247,7 @@ fn Checker.construct(
 fn Checker.apply(
   edit self,
   id: DefinitionId,
-  written: TypeName,
+  written: Reference,
   values: [Expression],
   gives: Term,
   hint: Term?,

@@ -79,3 +79,9 @@ test "a result or an argument can have just as many names as the limit" {
   call = each("nothing[{item}]()", "is_some[{item}](none)")
   expect outcome("let x = {call}; let y = 1") == expected
 }
+
+test "a message writes a function type as the source does" {
+  written = each("fn()", "fn(T, Int) -> Bool", "fn(fn(T)) -> fn() -> Option[fn(Text)]")
+  expect outcome("let x: {written} = 1") == "expected `{written}`, but this is `Int`"
+  expect outcome("let x: Option[fn(T) -> Unit] = none[fn(T)]") == "Option[fn(T)]"
+}

@@ -57,11 +57,11 @@ spec fn has_right_links(program: concrete.Program, instance: Instance) -> Bool {
       is some((definition, bindings))
     and instance.definition == definition
     and definition < program.definitions.size
-    and instance.links.size == program.definitions[definition].uses.size
-    and every k, use in program.definitions[definition].uses {
+    and instance.links.size == needs.terms_used(program.definitions[definition], bindings).size
+    and every k, term in needs.terms_used(program.definitions[definition], bindings) {
       any id, target in program.instances {
         instance.links[k] == (target.merged_into else id)
-          and needs.stands_for(program.combinations, use.term, bindings, target.combination)
+          and needs.stands_for(program.combinations, term, bindings, target.combination)
       }
     }
 }
@@ -79,7 +79,7 @@ spec fn has_use_for(program: concrete.Program, user: Instance, used: Instance) -
   needs.template_of(program.definitions, program.combinations, user.combination)
       is some((id, bindings))
     and program.definitions.get(id) is some(definition)
-    and any use in definition.uses {
-      needs.stands_for(program.combinations, use.term, bindings, used.combination)
+    and any term in needs.terms_used(definition, bindings) {
+      needs.stands_for(program.combinations, term, bindings, used.combination)
     }
 }

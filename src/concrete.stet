@@ -1,5 +1,5 @@
 // A program in which every type is known. These types have no way to hold a type parameter.
-import ./generic { Definition, DefinitionId }
+import ./generic { BuiltIn, Definition, DefinitionId }
 
 pub type CombinationId = Size  // A position in `Program.combinations`.
 pub type InstanceId = Size     // A position in `Program.instances`.
@@ -59,5 +59,7 @@ pub fn title(
     argument => title(definitions, combinations, argument, (name_count - 1) / arguments.size)
   )
 
-  generic.with_arguments(definitions[combinations[id].definition].name, shown)
+  ends_in_unit =
+    arguments.last() is some(last) and combinations[last].definition == Int(BuiltIn.unit)
+  definitions[combinations[id].definition].spell(shown, ends_in_unit)
 }

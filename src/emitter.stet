@@ -45,8 +45,7 @@ fn declaration(program: Program, names: [Text], id: InstanceId) -> Text {
     return "record {names[id]} {if members.is_empty() { "\{}" } else { "\{ {members} }" }}\n"
   }
 
-  result = writer.name(definition.member_count)
-  arrow: Text = if result == generic.BuiltIn.unit.type_name { "" } else { " -> {result}" }
+  arrow = writer.arrow(writer.links[definition.member_count])
   writer.write(body)
   "fn {names[id]}({members}){arrow} {writer.text}\n"
 }
@@ -54,10 +53,20 @@ fn declaration(program: Program, names: [Text], id: InstanceId) -> Text {
 fn Writer.name(self, use: UseId) -> Text { @name_of_instance(@links[use]) }
 fn Writer.with_type(self, use: UseId) -> Text { "{@uses[use].name}: {@name(use)}" }
 
-// An Option is a pointer whatever it points to, so it stays built in.
+// An Option or a function value is a pointer whatever it points to, so its type stays built in.
 fn Writer.name_of_instance(self, id: InstanceId) -> Text {
-  if @program.definition_of(id).form is not :built_in(:option) { return @names[id] }
-  "Option[{@name_of_instance(@program.instances[id].links[0])}]"
+  definition = @program.definition_of(id)
+  if definition.form is not :built_in(:option | :function) { return @names[id] }
+  links = @program.instances[id].links
+  definition.spell(links.map(link => @name_of_instance(link)), @is_unit(links[links.size - 1]))
+}
+
+fn Writer.is_unit(self, id: InstanceId) -> Bool {
+  @program.definition_of(id).form is :built_in(:unit)
+}
+
+fn Writer.arrow(self, result: InstanceId) -> Text {
+  generic.arrow(@name_of_instance(result), @is_unit(result))
 }
 
 fn Writer.field_name(self, record_type: UseId, position: Size) -> Text {

@@ -79,3 +79,11 @@ test "a merged record goes by its survivor's name and fields" {
 
       """
 }
+
+test "a function type stays built in, with concrete parameters and a concrete result" {
+  expect output("""
+    record Rule[T] \{ test: fn(T, Rule[T]) -> fn(T) }
+    fn main() \{ let rule = none[Rule[fn() -> Int]] }
+    """)
+    .contains("record Rule_fn_Int \{ test: fn(fn() -> Int, Rule_fn_Int) -> fn(fn() -> Int) }\n")
+}

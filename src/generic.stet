@@ -7,7 +7,8 @@ import ./syntax { Literal, Operator }
 pub type DefinitionId = Size  // A position in `Program.definitions`.
 pub type UseId = Size         // A position in `Definition.uses`.
 
-// A type such as `Pair[T, Int]`, or a function with its type arguments, such as `swap[T, Int]`.
+// A type such as `Pair[T, Int]`, or a function with its type arguments, such as `swap[T, Int]`. The
+// arguments of a function type are its parameters, and then its result.
 pub type Term = parameter(Size) | applied(DefinitionId, arguments: List<Term>)
 
 // A few lines can double a type again and again, so its size needs a limit before any copy is made.
@@ -61,6 +62,7 @@ pub table BuiltIn | type_name: Str {
   int             | "Int"
   text            | "Text"
   option          | "Option"
+  function        | "fn"
 }
 
 pub data Program { definitions: List<Definition> = [], ids: Map<Text, DefinitionId> = Map() }
@@ -68,9 +70,19 @@ pub data Program { definitions: List<Definition> = [], ids: Map<Text, Definition
 pub fn BuiltIn.term(self) -> Term { :applied(Int(self), []) }
 pub fn option_of(item: Term) -> Term { :applied(Int(BuiltIn.option), [item]) }
 
+pub fn function_of(parameters: [Term], result: Term) -> Term {
+  :applied(Int(BuiltIn.function), parameters + [result])
+}
+
 pub fn Definition.is_generic(self) -> Bool { not @type_parameters.is_empty() }
 pub fn Definition.members(self) -> [Use] { @uses[..@member_count] }
 pub fn Definition.result(self) -> read Term { @uses[@member_count].term }
+
+// Returns the uses of a built-in type, which are its arguments. Its definition can't list them,
+// since a function type has any number.
+pub fn argument_uses(count: Size) -> List<Use> {
+  List.filled_by(count, position => Use { at: 0, term: :parameter(position) })
+}
 
 // Returns how many names the term has when it's written out.
 pub spec fn Term.name_count(self) -> Int {
@@ -140,12 +152,24 @@ pub fn with_arguments(name: Str, arguments: [Text]) -> Text {
   if arguments.is_empty() { name } else { "{name}[{arguments.join(", ")}]" }
 }
 
+// Spells the definition with its arguments, as the source does. `ends_in_unit` says whether the
+// last of them is the built-in Unit, which a function type leaves out.
+pub fn Definition.spell(self, arguments: [Text], ends_in_unit: Bool) -> Text {
+  if @form is not :built_in(:function) { return with_arguments(@name, arguments) }
+  last = arguments.size - 1
+  "fn({arguments[..last].join(", ")}){arrow(arguments[last], ends_in_unit)}"
+}
+
+pub fn arrow(result: Str, is_unit: Bool) -> Text {
+  if is_unit { "" } else { " -> {result}" }
+}
+
 pub fn Program.show(self, term: Term, type_parameters: [Text]) -> Text {
   match term {
     :parameter(position) => type_parameters[position]
-    :applied(definition, arguments) => with_arguments(
-      @definitions[definition].name,
+    :applied(definition, arguments) => @definitions[definition].spell(
       arguments.map(argument => @show(argument, type_parameters)),
+      ends_in_unit: arguments.last() == BuiltIn.unit.term(),
     )
   }
 }

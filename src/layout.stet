@@ -1,4 +1,5 @@
-// Works out the size of every type. A record holds its fields in line, and an Option is a pointer.
+// Works out the size of every type. A record holds its fields in line, and an Option or a function
+// value is a pointer.
 import graph { Graph }
 import ./concrete { Instance, InstanceId, Program }
 import ./generic { Form }
@@ -86,7 +87,7 @@ fn words_in(program: Program, sizes: [Size], id: InstanceId) -> Size {
 
   words = match program.definition_of(id).form {
     :built_in(:unit) | :function(_) | :open_function(_) => 0
-    :built_in(:bool | :int | :text | :option) => 1
+    :built_in(:bool | :int | :text | :option | :function) => 1
     :record => program.instances[id].links.sum(field => sizes[field])
   }
 

@@ -18,6 +18,8 @@ fn size_of(type_name: Str, records: Str = "") -> Text {
 expect size_of("Pair[Unit, Empty]", "record Empty \{}") == "0"
 expect size_of("Pair[Pair[Int, Text], Pair[Bool, Option[Pair[Int, Int]]]]") == "4"
 expect size_of("Node", "record Node \{ item: Int, next: Option[Node] }") == "2"
+expect size_of("fn(Pair[Int, Int], Unit) -> Pair[Int, Int]") == "1"
+expect size_of("Stream", "record Stream \{ head: Int, next: fn(Stream) -> Stream }") == "2"
 
 test "a record can't contain itself, even through a generic one" {
   expect size_of("Knot", "record Knot \{ inner: Pair[Int, Knot] }") == """

@@ -77,3 +77,11 @@ test "a plain definition survives a generic one" {
     == "id[Int]=same"
   expect merges("fn again() \{ again() } fn main() \{ again() }") == "again=main"
 }
+
+test "function types have the same layout if their parameters, in order, and their results do" {
+  expect merges("fn main() \{ need[fn(Meters) -> Int](); need[fn(Seconds) -> Int]() }")
+    .ends_with("need[fn(Seconds) -> Int]=need[fn(Meters) -> Int]")
+
+  kinds = ["fn(Int, Text)", "fn(Text, Int)", "fn(Int) -> Text", "fn(Int)", "fn()", "Option[Unit]"]
+  expect merges("fn main() \{ {kinds.map(kind => "need[{kind}]()").join("; ")} }") == ""
+}

@@ -3,7 +3,7 @@ import ./concrete { InstanceId, Program }
 
 // A longer name wouldn't be read, and the comment above each copy gives its combination in full.
 const max_names = 8
-const separators = ascii_set("[], .")
+const separators = ascii_set("[](), .->")
 
 // Plain definitions keep their names. `swap[Int, Text]` becomes `swap_Int_Text`, with a number
 // after it if that's taken.

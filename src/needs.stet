@@ -28,6 +28,12 @@ pub spec fn template_of(
   (try cases.get(target.definition), target.arguments)
 }
 
+// Returns what a copy of the definition needs. A built-in type needs each of its arguments.
+pub spec fn terms_used(definition: Definition, bindings: [CombinationId]) -> [Term] {
+  if definition.form is not :built_in(_) { return definition.uses.map(use => use.term) }
+  range_list(0, bindings.size).map(position => Term.parameter(position))
+}
+
 // The instance copies the right definition, and has a link to the right combination for each use.
 pub spec fn is_linked(
   definitions: [Definition],
@@ -38,10 +44,15 @@ pub spec fn is_linked(
   template_of(definitions, all, instance.combination) is some((definition, bindings))
     and instance.definition == definition
     and definition < definitions.size
-    and instance.links.size == definitions[definition].uses.size
+    and instance.links.size == terms_used(definitions[definition], bindings).size
     and every k, link in instance.links {
       link < combination_of.size
-        and stands_for(all, definitions[definition].uses[k].term, bindings, combination_of[link])
+        and stands_for(
+          all,
+          terms_used(definitions[definition], bindings)[k],
+          bindings,
+          combination_of[link],
+        )
     }
 }
 
@@ -104,10 +115,11 @@ pub proof fn still_linked(
   claim is_linked(definitions, more, more_needed, instance)
 
   if template_of(definitions, all, instance.combination) is some((definition, bindings)) {
+    terms = terms_used(definitions[definition], bindings)
     prove every k, link in instance.links {
-      stands_for(more, definitions[definition].uses[k].term, bindings, more_needed[link])
+      stands_for(more, terms[k], bindings, more_needed[link])
     } by {
-      still_stands_for(all, more, definitions[definition].uses[k].term, bindings, needed[link])
+      still_stands_for(all, more, terms[k], bindings, needed[link])
     }
   }
 }

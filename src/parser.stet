@@ -1,7 +1,9 @@
 // Reads tokens into declarations, by recursive descent.
 import ./lexer { Kind, Token }
 import ./problem { Problem }
-import ./syntax { Declaration, Expression, Form, Member, Name, Operator, TypeName, max_nesting }
+import ./syntax {
+  Declaration, Expression, Form, Member, Name, Operator, Reference, TypeName, max_nesting,
+}
 
 type Parser { tokens: List<Token>, next: Size = 0 }
 
@@ -79,7 +81,7 @@ fn Parser.declaration(edit self) -> Declaration {
   target: Name? = if not is_open and @eat("for") { @name(:type_name) } else { none }
   type_parameters = @type_parameters()
   members = @members("(", ")")
-  result: TypeName? = if @eat("->") { @type_name() } else { none }
+  result = @result()
   if is_open {
     return Declaration { name, type_parameters, members, result, form: :open_function }
   }
@@ -115,10 +117,22 @@ fn Parser.members(edit self, open: Str, close: Str) -> List<Member> {
   members
 }
 
-// With the kind `name`, this reads a function's name and its type arguments.
-fn Parser.type_name(edit self, kind: Kind = :type_name) -> TypeName {
+fn Parser.result(edit self) -> TypeName? {
+  if @eat("->") { @type_name() } else { none }
+}
+
+fn Parser.type_name(edit self) -> TypeName {
   max_depth max_nesting
 
+  at = @peek().at
+  if not @eat("fn") { return :named(@reference(:type_name)) }
+  @skip("(")
+  var parameters = List<TypeName>()
+  while @has_item(parameters.size, ")") { parameters.push(@type_name()) }
+  :function(at, parameters, @result())
+}
+
+fn Parser.reference(edit self, kind: Kind) -> Reference {
   name = @name(kind)
   var arguments = List<TypeName>()
   if @continues_with("[") {
@@ -126,7 +140,7 @@ fn Parser.type_name(edit self, kind: Kind = :type_name) -> TypeName {
     while @has_item(arguments.size, "]") { arguments.push(@type_name()) }
   }
 
-  TypeName { name, arguments }
+  Reference { name, arguments }
 }
 
 fn Parser.block(edit self) -> Expression {
@@ -221,7 +235,7 @@ fn Parser.primary(edit self) -> Form {
 }
 
 fn Parser.variable_or_call(edit self) -> Form {
-  function = @type_name(:name)
+  function = @reference(:name)
   if function.arguments.is_empty() and not @continues_with("(") {
     return :variable(function.name.text)
   }
@@ -233,7 +247,7 @@ fn Parser.variable_or_call(edit self) -> Form {
 }
 
 fn Parser.construction(edit self) -> Form {
-  record = @type_name()
+  record = @reference(:type_name)
   @skip("(")
   var fields = List<Name>(), values = List<Expression>()
   while @has_item(fields.size, ")") {

@@ -60,7 +60,9 @@ test "each kind of declaration is read" {
     """)
 
   expect declarations.map(each => each.type_parameters.size) == [2, 1, 2, 0]
-  expect declarations[0].members[1].type_name.arguments[0].name.text == "B"
+  expect declarations[0].members[1].type_name is :named(option)
+    and option.arguments is [:named(item)]
+    and item.name.text == "B"
   expect declarations[1].form is :open_function
   expect declarations[2].form is :case_for(target, _) and target.text == "Pair"
   expect declarations[3].result is none
@@ -68,6 +70,7 @@ test "each kind of declaration is read" {
 
 test "a mistake is shown where it is" {
   expect refusal("record box \{}") == "t:1:8: expected a capitalized name, but found `box`"
+  expect refusal("fn f for fn(Int)() \{}") == "t:1:10: expected a capitalized name, but found `fn`"
   expect refusal("fn f() \{ a b }") == "t:1:12: expected a new line, `;` or `}`, but found `b`"
   expect refusal("fn f() \{ g(a b) }") == "t:1:14: expected `,` or `)`, but found `b`"
   expect refusal("fn f() \{\n") == "t:2:1: expected an expression, but found the end of the file"
@@ -78,4 +81,9 @@ test "a mistake is shown where it is" {
 test "deep nesting is refused, and doesn't overflow the stack" {
   piece = each("(", "\{", "- ", "f(", "if a \{} else ", "A[")
   expect refusal("fn f() \{ {piece.repeat(5000)}").ends_with("more than 1000 levels deep")
+}
+
+test "a deeply nested function type is refused" {
+  piece = each("fn(", "fn() -> ")
+  expect refusal("fn f(a: {piece.repeat(5000)}").ends_with("more than 1000 levels deep")
 }

@@ -93,7 +93,7 @@ fn Interpreter.evaluate(edit self, expression: Expression, edit variables: Varia
     :variable(name) => variables[position(variables, name)].1
     :call(function, arguments) => {
       values = arguments.map(argument => @evaluate(argument, edit variables))
-      @call(census.resolve(function, @types), values)
+      @call(census.resolve_name(function, @types), values)
     }
     :construct(record, fields, values) => :record(
       record.name.text,

@@ -1,7 +1,7 @@
 // Turns declarations into definitions, with every name resolved. It doesn't look inside bodies.
 import ./generic { BuiltIn, Definition, DefinitionId, Program, Term, Use }
 import ./problem { Problem }
-import ./syntax { Declaration, Name, TypeName }
+import ./syntax { Declaration, Name, Reference, TypeName }
 
 pub fn id_of_declaration(position: Size) -> DefinitionId { BuiltIn.all.size + position }
 
@@ -30,22 +30,14 @@ pub fn declare(declarations: [Declaration]) -> Program {
 }
 
 fn built_in_definition(built_in: BuiltIn) -> Definition {
-  plain = Definition {
+  Definition {
     at: 0,
     name: built_in.type_name,
-    type_parameters: [],
+    type_parameters: if built_in is :option { ["T"] } else { [] },
     member_count: 0,
     positions: Map(),
     uses: [],
     form: :built_in(built_in),
-  }
-
-  if built_in is not :option { return plain }
-  Definition {
-    ..plain,
-    type_parameters: ["T"],
-    positions: Map.of_pairs([("T", 0)]),
-    uses: [Use { at: 0, term: :parameter(0) }],
   }
 }
 
@@ -97,11 +89,11 @@ fn signature(program: Program, declaration: Declaration, definition: Definition)
   var uses = List<Use>()
   for member in declaration.members {
     term = resolve(program, member.type_name, definition)
-    uses.push(Use { at: member.type_name.name.at, term, name: member.name.text })
+    uses.push(Use { at: member.type_name.at(), term, name: member.name.text })
   }
 
   if declaration.result is some(written) {
-    uses.push(Use { at: written.name.at, term: resolve(program, written, definition) })
+    uses.push(Use { at: written.at(), term: resolve(program, written, definition) })
   } else if declaration.form is not :record {
     uses.push(Use { at: definition.at, term: BuiltIn.unit.term() })
   }
@@ -122,6 +114,20 @@ pub fn check_count(name: Name, noun: Str, wanted: Size, given: Size) {
 
 // Resolves a type that's written inside `owner`, whose type parameters are in scope.
 pub fn resolve(program: Program, written: TypeName, owner: Definition) -> Term {
+  match written {
+    :named(reference) => resolve_name(program, reference, owner)
+    :function(_, parameters, result) => generic.function_of(
+      parameters.map(parameter => resolve(program, parameter, owner)),
+      resolve_result(program, result, owner),
+    )
+  }
+}
+
+pub fn resolve_result(program: Program, written: TypeName?, owner: Definition) -> Term {
+  if written is some(result) { resolve(program, result, owner) } else { BuiltIn.unit.term() }
+}
+
+fn resolve_name(program: Program, written: Reference, owner: Definition) -> Term {
   if owner.positions.get(written.name.text) is some(position) {
     check_count(written.name, "type argument", 0, written.arguments.size)
     return :parameter(position)

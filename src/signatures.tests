@@ -47,3 +47,17 @@ test "a case can't multiply its open function's types past the limit" {
   expect refusal("{open} fn f for Wide[{parameters}]() \{}")
     == "this needs a type of over 1000 names"
 }
+
+fn resolved(written: Str) -> Term {
+  program = declare(parser.parse("fn f[A, Unit](a: {written}) \{}"))
+  program.definitions[id_of_declaration(0)].uses[0].term
+}
+
+test "an arrow groups to the right, and a missing result is the built-in Unit" {
+  (a, unit) = (Term.parameter(0), BuiltIn.unit.term())
+  takes_a = generic.function_of([a], unit)
+  expect resolved("fn(A)") == takes_a
+  expect resolved("fn(A) -> Unit") == generic.function_of([a], :parameter(1))
+  expect resolved("fn() -> fn(A) -> A") == generic.function_of([], generic.function_of([a], a))
+  expect resolved("fn(fn(A), A) -> A") == generic.function_of([takes_a, a], a)
+}

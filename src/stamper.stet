@@ -215,7 +215,14 @@ fn Stamper.link(edit self, id: InstanceId) {
 
   (definition_id, bindings) = @choose_definition(id)
   @instances[id].definition = definition_id
-  links = @need_uses(id, definition_id, bindings)
+  definitions = @definitions
+  definition = definitions[definition_id]
+  links = if definition.form is :built_in(_) {
+    @need_uses(id, generic.argument_uses(bindings.size), bindings)
+  } else {
+    @need_uses(id, definition.uses, bindings)
+  }
+
   @instances[id].links = links
 }
 
@@ -223,7 +230,7 @@ fn Stamper.link(edit self, id: InstanceId) {
 fn Stamper.need_uses(
   edit self,
   user: InstanceId,
-  definition_id: DefinitionId,
+  uses: [Use],
   bindings: [CombinationId],
 ) -> List<InstanceId> {
   claim if succeeds {
@@ -231,25 +238,22 @@ fn Stamper.need_uses(
   }
 
   claim if succeeds {
-    definition_id < @definitions.size
-      and result.size == @definitions[definition_id].uses.size
-      and @are_links_for(@definitions[definition_id].uses, bindings, result)
+    result.size == uses.size and @are_links_for(uses, bindings, result)
   }
 
   claim if succeeds { @has_added_only(old @instances.size, result) }
   claim if succeeds and (old self).is_within_limits() { @is_within_limits() }
 
-  definitions = @definitions
-  definition = definitions[definition_id]
+  is_built_in = @definitions[@instances[user].definition].form is :built_in(_)
   var links = List<InstanceId>()
-  for position, use in definition.uses {
-    invariant links.size == position and @are_links_for(definition.uses, bindings, links)
+  for position, use in uses {
+    invariant links.size == position and @are_links_for(uses, bindings, links)
 
     // A built-in type isn't in the source, so what it needs is blamed on the place that named it.
-    at = if definition.form is :built_in(_) { @place(user) } else { use.at }
+    at = if is_built_in { @place(user) } else { use.at }
     spec before = self
     link = @need_term(use.term, bindings, Cause { needed_by: user, at })
-    proof links_stay_right(before, self, definition.uses, bindings, links)
+    proof links_stay_right(before, self, uses, bindings, links)
     links.push(link)
   }
 
@@ -272,10 +276,18 @@ fn Stamper.choose_definition(self, id: InstanceId) -> (DefinitionId, List<Combin
   target = @combinations.catalog.keys[combination.arguments[0]]
   case = cases.get(target.definition) else fail @problem(
     id,
-    "`{definition.name}` has no case for `{@definitions[target.definition].name}`",
+    "`{definition.name}` has no case for `{@case_name(combination.arguments[0])}`",
   )
 
   (case, target.arguments)
+}
+
+// A case is named after its type's definition. A function type has no such name.
+fn Stamper.case_name(self, target: CombinationId) -> Text {
+  all = @combinations.catalog.keys
+  definition = @definitions[all[target].definition]
+  if definition.form is not :built_in(:function) { return definition.name }
+  concrete.title(@definitions, all, target, Int.max_value())
 }
 
 fn Stamper.place(self, id: InstanceId) -> Size {

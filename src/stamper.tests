@@ -112,6 +112,30 @@ test "a program that's exactly at a limit is accepted" {
     """
 }
 
+test "a function type counts toward both limits, and needs its parameters and result" {
+  code = "fn main() \{ let a = none[fn(Box[Int]) -> Box[Text]] }"  // With an Option, 4 copies.
+  expect outcome(code, Limits { max_copies: 4 }) == "Box[Int] Box[Text] main"
+  expect outcome(code, Limits { max_copies: 3 }).contains("over 3 copies")
+
+  with_unit = "fn main() \{ let a = none[fn(Int)] }"
+  expect outcome(with_unit, Limits { max_names: 4 }) == "main"
+  expect outcome(with_unit, Limits { max_names: 2 }).ends_with("main needs fn(Int)")
+}
+
+test "a record that grows through a function type stops, and that type is a step in the chain" {
+  code = "fn main() \{ let a = none[R[Int]] }\nrecord R[T] \{ next: fn() -> R[Box[T]] }"
+  expect outcome(code, Limits { max_names: 4 }) == """
+    t:2:21: types keep growing: one combination has over 4 names (--max-names)
+      t:1:21: main needs R[Int]
+      t:2:21: R[Int] needs fn() -> R[Box[Int]]
+      t:2:21: fn() -> R[Box[Int]] needs R[Box[Int]]
+      t:2:21: R[Box[Int]] needs fn() -> R[Box[Box[Int]]]
+    """
+}
+
+expect outcome("fn main() \{ if let f = none[fn(Int)] \{ let n = weigh(f) } }")
+  .contains("`weigh` has no case for `fn(Int)`\n")
+
 test "main has to exist, and be plain" {
   expect outcome("") == "t:1:1: there's no `fn main()`"
   expect outcome(each("fn main[T]() \{}", "fn main(a: Int) \{}", "fn main() -> Int \{ 1 }"))

@@ -4,7 +4,20 @@
 pub const max_nesting = 1000
 
 pub data Name { at: Size, text: Text }
-pub data TypeName { name: Name, arguments: List<TypeName> }
+
+// The name of a type or a function, with whatever type arguments are written after it.
+pub data Reference { name: Name, arguments: List<TypeName> }
+
+pub type TypeName =
+  | named(Reference)
+  | function(at: Size, parameters: List<TypeName>, result: TypeName?)
+
+pub fn TypeName.at(self) -> Size {
+  match self {
+    :named(reference) => reference.name.at
+    :function(at, _, _) => at
+  }
+}
 
 // A record's field or a function's parameter.
 pub data Member { name: Name, type_name: TypeName }
@@ -28,8 +41,8 @@ pub data Expression { at: Size, form: Form }
 pub type Form =
   | literal(Literal)
   | variable(Text)
-  | call(function: TypeName, arguments: List<Expression>)
-  | construct(record: TypeName, fields: List<Name>, values: List<Expression>)
+  | call(function: Reference, arguments: List<Expression>)
+  | construct(record: Reference, fields: List<Name>, values: List<Expression>)
   | field(record: Expression, field: Name)
   | absent(item_type: TypeName?)
   | present(Expression)
