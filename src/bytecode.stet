@@ -6,7 +6,15 @@ import ./concrete { InstanceId, Program }
 import ./generic { Code, UseId }
 import ./syntax { Operator }
 
-pub type Word = int(Int) | bool(Bool) | text(Frozen<Text>) | absent | present(Frozen<List<Word>>)
+pub type FunctionId = Size  // A position in the list that `lower` returns.
+
+pub type Word =
+  | int(Int)
+  | bool(Bool)
+  | text(Frozen<Text>)
+  | absent
+  | present(Frozen<List<Word>>)
+  | function(FunctionId)
 
 // An offset counts from the start of the frame, and a target is a position in the function.
 pub type Instruction =
@@ -19,7 +27,8 @@ pub type Instruction =
   | jump(target: Size)
   | jump_unless(target: Size)
   | operate(Operator)
-  | call(InstanceId)
+  | call(FunctionId)
+  | call_value(argument_words: Size)  // The function value is just below its arguments.
   | leave
 
 // A frame has the arguments, and then the variables.
@@ -35,12 +44,34 @@ type Builder {
   links: [InstanceId],
   offsets: Map<UseId, Size> = Map(),
   function: Function = Function {},
+  first_inner: FunctionId,
+  inner: List<Function> = [],  // The functions that this instance's code makes for itself.
 }
 
-// Returns an entry for each instance, which is empty if that's a type or was merged away.
+// Returns an entry for each instance, which is empty if that's a type or was merged away. The
+// functions that aren't instances come after those.
 pub fn lower(program: Program) -> List<Function> {
   field_bounds = program.ids().map(id => field_bounds_of(program, id))
-  program.ids().map(id => lower_instance(program, field_bounds, id))
+  var functions = List.filled(program.instances.size, Function {})
+  for id, instance in program.instances {
+    definition = program.definition_of(id)
+    :function(body) = definition.form else continue
+    if not program.is_in_output(id) { continue }
+
+    var builder = Builder {
+      program,
+      field_bounds,
+      links: instance.links,
+      first_inner: functions.size,
+    }
+
+    for parameter in 0..definition.member_count { builder.reserve(parameter) }
+    builder.lower_body(body)
+    functions[id] = take builder.function
+    functions.append(take builder.inner)
+  }
+
+  functions
 }
 
 // Returns the word at which each of a record's fields begins, and then the record's size.
@@ -55,17 +86,25 @@ fn field_bounds_of(program: Program, id: InstanceId) -> List<Size> {
   bounds
 }
 
-fn lower_instance(program: Program, field_bounds: [List<Size>], id: InstanceId) -> Function {
-  if not program.is_in_output(id) { return Function {} }
-  definition = program.definition_of(id)
-  :function(body) = definition.form else return Function {}
+// Finishes a function whose frame has just its arguments so far.
+fn Builder.lower_body(edit self, body: Code) {
+  @function.argument_words = @function.frame_words
+  @lower(body)
+  @emit(:leave)
+}
 
-  var builder = Builder { program, field_bounds, links: program.instances[id].links }
-  for parameter in 0..definition.member_count { builder.reserve(parameter) }
-  builder.function.argument_words = builder.function.frame_words
-  builder.lower(body)
-  builder.emit(:leave)
-  builder.function
+fn Builder.add_inner(edit self, take function: Function) -> FunctionId {
+  @inner.push(function)
+  @first_inner + @inner.size - 1
+}
+
+// Each built-in function takes one word.
+fn wrapper_of(operator: Operator) -> Function {
+  Function {
+    argument_words: 1,
+    frame_words: 1,
+    instructions: [:load(0, 1), :operate(operator), :leave],
+  }
 }
 
 fn Builder.words(self, use: UseId) -> Size { @program.instances[@links[use]].words }
@@ -105,9 +144,17 @@ fn Builder.lower(edit self, code: Code) {
     :literal(:bool(value)) => @emit(:push(:bool(value)))
     :literal(:text(value)) => @emit(:push(:text(Frozen.of(value))))
     :load(variable) => @emit(:load(@offset(variable), @words(variable)))
+    :function(function) => @emit(:push(:function(@links[function])))
+    :built_in_function(operator) => @emit(:push(:function(@add_inner(wrapper_of(operator)))))
     :call(function, arguments) => {
       @lower_all(arguments)
       @emit(:call(@links[function]))
+    }
+    :call_value(function_type, function, arguments) => {
+      @lower(function)
+      @lower_all(arguments)
+      parameters = @program.instances[@links[function_type]].links[..arguments.size]
+      @emit(:call_value(parameters.sum(parameter => @program.instances[parameter].words)))
     }
     // All but the last statement of a block have the type Unit, and so leave nothing behind.
     :construct(_, parts) | :block(parts) => @lower_all(parts)

@@ -1,5 +1,6 @@
 // A slow model of what main needs, which shares only the parser with the compiler. It infers
-// nothing, so every type argument and every variable's type has to be written.
+// nothing, so every type argument and every variable's type has to be written, and a call of a
+// variable has to be written `(f)(x)`.
 import ./syntax { Declaration, Expression, Reference, TypeName }
 
 // A type, or a function with its type arguments. A function type is named `fn`, and its result is
@@ -44,7 +45,11 @@ fn resolve_result(written: TypeName?, scope: Scope) -> Type {
 
 pub fn resolve_name(written: Reference, scope: Scope) -> Type {
   if scope.get(written.name.text) is some(bound) { return bound }
-  Type { name: written.name.text, arguments: written.arguments.map(inner => resolve(inner, scope)) }
+  Type { name: written.name.text, arguments: type_arguments(written, scope) }
+}
+
+fn type_arguments(written: Reference, scope: Scope) -> List<Type> {
+  written.arguments.map(inner => resolve(inner, scope))
 }
 
 // Returns the position of the declaration to copy, and its scope. A built-in has none.
@@ -103,20 +108,31 @@ fn Walk.option_of(edit self, item: Type) -> Type {
   Type { name: "Option", arguments: [@need(item)] }
 }
 
+// Returns the type of a function that's called or named, and notes that it's needed.
+fn Walk.function(edit self, written: Reference, scope: Scope) -> Type {
+  if written.name.text == "print" { return function_of([named("Text")], named("Unit")) }
+  if written.name.text == "to_text" { return function_of([named("Int")], named("Text")) }
+  function = @need(Type { name: written.name.text, arguments: type_arguments(written, scope) })
+  (position, bindings) = template(@declarations, function) else panic("no {function.written()}")
+  declaration = @declarations[position]
+  parameters = declaration.members.map(member => resolve(member.type_name, bindings))
+  function_of(parameters, resolve_result(declaration.result, bindings))
+}
+
 // Returns the expression's type, and notes what it needs.
 fn Walk.type_of(edit self, expression: Expression, scope: Scope) -> Type {
   match expression.form {
     :literal(:int(_)) => named("Int")
     :literal(:bool(_)) => named("Bool")
     :literal(:text(_)) => named("Text")
-    :variable(name) => scope.get(name) else panic("there's no {name}")
+    :name(written) => scope.get(written.name.text) else @function(written, scope)
     :call(function, arguments) => {
       for argument in arguments { _ = @type_of(argument, scope) }
-      if function.name.text == "print" { return named("Unit") }
-      if function.name.text == "to_text" { return named("Text") }
-      callee = @need(resolve_name(function, scope))
-      (position, bindings) = template(@declarations, callee) else panic("no {callee.written()}")
-      resolve_result(@declarations[position].result, bindings)
+      @function(function, scope).result()
+    }
+    :call_value(function, arguments) => {
+      for argument in arguments { _ = @type_of(argument, scope) }
+      @need(@type_of(function, scope)).result()
     }
     :construct(record, _, values) => {
       for value in values { _ = @type_of(value, scope) }

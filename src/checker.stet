@@ -65,8 +65,8 @@ fn Checker.add_variable(edit self, name: Name, term: Term, is_var: Bool) -> UseI
   id
 }
 
-fn Checker.variable(self, at: Size, name: Str) -> UseId {
-  @scope.find(name) else fail Problem { at, message: "there's no variable called `{name}`" }
+fn no_variable(at: Size, name: Str) -> Problem {
+  Problem { at, message: "there's no variable called `{name}`" }
 }
 
 fn Checker.check(edit self, expression: Expression, wanted: Term?) -> Typed {
@@ -87,11 +87,9 @@ fn Checker.infer(edit self, expression: Expression, hint: Term?) -> Typed {
   at = expression.at
   match expression.form {
     :literal(literal) => Typed { code: :literal(literal), term: type_of(literal).term() }
-    :variable(name) => {
-      id = @variable(at, name)
-      Typed { code: :load(id), term: @uses[id].term }
-    }
+    :name(reference) => @name(at, reference, hint)
     :call(function, arguments) => @call(function, arguments, hint)
+    :call_value(function, arguments) => @call_value(function.at, @check(function, none), arguments)
     :construct(record, fields, values) => @construct(record, fields, values, hint)
     :field(record, name) => @field(record, name)
     :absent(written) => {
@@ -131,7 +129,7 @@ fn Checker.infer(edit self, expression: Expression, hint: Term?) -> Typed {
       unit(:declare(@add_variable(name, typed.term, is_var), take typed.code))
     }
     :assign(name, value) => {
-      id = @variable(at, name.text)
+      id = @scope.find(name.text) else fail no_variable(at, name.text)
       if not @uses[id].is_var { fail Problem { at, message: "`{name.text}` isn't a `var`" } }
       unit(:assign(id, @check(value, @uses[id].term).code))
     }
@@ -144,10 +142,12 @@ table type_of(literal: syntax.Literal) -> BuiltIn {
   :text(_) => :text
 }
 
-fn item_of(option: Term?) -> Term? {
-  :applied(id, arguments) = try option else return none
-  if id == Int(BuiltIn.option) { arguments[0] } else { none }
+fn arguments_of(term: Term, built_in: BuiltIn) -> List<Term>? {
+  :applied(id, arguments) = term else return none
+  if id == Int(built_in) { arguments } else { none }
 }
+
+fn item_of(option: Term?) -> Term? { (try arguments_of(try option, :option))[0] }
 
 fn Checker.block(edit self, statements: [Expression], hint: Term?) -> Typed {
   outer_size = @scope.size()
@@ -200,8 +200,56 @@ fn Checker.field(edit self, record: Expression, name: Name) -> Typed {
   fail Problem { at: name.at, message: "`{@show(typed.term)}` has no field `{name.text}`" }
 }
 
+// As a value, a name means the variable if there is one, and otherwise the function.
+fn Checker.name(edit self, at: Size, written: Reference, hint: Term?) -> Typed {
+  name = written.name
+  if @scope.find(name.text) is some(variable) { return @load(variable, written) }
+  if syntax.built_in_function(name.text) is some(operator) {
+    signatures.check_count(name, "type argument", 0, written.arguments.size)
+    (takes, gives) = operator_types(operator)
+    term = generic.function_of([takes[0].term()], gives.term())
+    return Typed { code: :built_in_function(operator), term }
+  }
+
+  id = @program.ids.get(name.text) else fail no_variable(at, name.text)
+  gives = @program.definitions[id].function_type()
+  (_, types) = @apply(id, written, [], gives, hint)
+  Typed { code: :function(@add_use(name.at, :applied(id, types))), term: gives.instance(types) }
+}
+
+fn Checker.load(self, variable: UseId, written: Reference) -> Typed {
+  signatures.check_count(written.name, "type argument", 0, written.arguments.size)
+  Typed { code: :load(variable), term: @uses[variable].term }
+}
+
+fn Checker.call_value(edit self, at: Size, take function: Typed, arguments: [Expression]) -> Typed {
+  types =
+    arguments_of(function.term, :function) else fail @mismatch(at, "a function", function.term)
+  count = types.size - 1
+  if arguments.size != count {
+    title = Name { at, text: @show(function.term) }
+    fail signatures.wrong_count(title, "argument", count, arguments.size)
+  }
+
+  var codes = List<Code>()
+  for position, argument in arguments { codes.push(@check(argument, types[position]).code) }
+  function_type = @add_use(at, function.term)
+  Typed { code: :call_value(function_type, take function.code, codes), term: types[count] }
+}
+
+fn Checker.is_function(self, name: Str) -> Bool {
+  @program.ids.has(name) or syntax.built_in_function(name) is not none
+}
+
 fn Checker.call(edit self, function: Reference, arguments: [Expression], hint: Term?) -> Typed {
   name = function.name
+
+  // A variable only hides a function if its own type is a function type here, before any copying.
+  if @scope.find(name.text) is some(variable)
+      and (@uses[variable].term.is_function() or not @is_function(name.text)) {
+    return @call_value(name.at, @load(variable, function), arguments)
+  }
+
   if syntax.built_in_function(name.text) is some(operator) {
     signatures.check_count(name, "type argument", 0, function.arguments.size)
     signatures.check_count(name, "argument", operator.operand_count, arguments.size)
@@ -243,7 +291,8 @@ fn Checker.construct(
   Typed { code: :construct(@add_use(name.at, term), codes), term }
 }
 
-// Checks a value for each member of a definition. Returns their code and the type arguments.
+// Checks a value for each member of a definition, or none for a function that's only named. Returns
+// their code and the type arguments.
 fn Checker.apply(
   edit self,
   id: DefinitionId,

@@ -5,6 +5,7 @@ const library = """
   fn pair[A, B](first: A, second: B) -> Pair[A, B] \{ Pair(first: first, second: second) }
   fn half[T](both: Pair[T, T]) -> T \{ both.first }
   fn is_some[T](option: Option[T]) -> Bool \{ if let x = option \{ true } else \{ false } }
+  fn double(n: Int) -> Int \{ n * 2 }
   fn nothing[T]() -> Option[T] \{ none }
   fn or_else[T](option: Option[T], other: T) -> T \{ if let x = option \{ x } else \{ other } }
   """
@@ -84,4 +85,35 @@ test "a message writes a function type as the source does" {
   written = each("fn()", "fn(T, Int) -> Bool", "fn(fn(T)) -> fn() -> Option[fn(Text)]")
   expect outcome("let x: {written} = 1") == "expected `{written}`, but this is `Int`"
   expect outcome("let x: Option[fn(T) -> Unit] = none[fn(T)]") == "Option[fn(T)]"
+}
+
+test "any function's name is a value" {
+  expect outcome("let x = double") == "fn(Int) -> Int"
+  expect outcome("let x = pair(print, to_text)") == "Pair[fn(Text), fn(Int) -> Text]"
+  expect outcome("let x = half[T]") == "fn(Pair[T, T]) -> T"
+  expect outcome("let x: fn() -> Option[T] = nothing") == "fn() -> Option[T]"
+  expect outcome("let x = half") == "can't infer `T`, so write `half[...]`"
+  expect outcome("let x = print[Int]") == "`print` takes 0 type arguments, not 1"
+  expect outcome("double = double") == "there's no variable called `double`"
+  expect outcome("let x = double {each("==", "!=")} double")
+    == "expected `Int` or `Bool` or `Text`, but this is `fn(Int) -> Int`"
+}
+
+test "only a function can be called, with just its parameters" {
+  expect outcome("let x = pair(t, to_text).second(1)") == "Text"
+  expect outcome("let g = double; g()") == "`fn(Int) -> Int` takes 1 argument, not 0"
+  expect outcome("let g = double; g(t)") == "expected `Int`, but this is `T`"
+  expect outcome("t(1)") == "expected a function, but this is `T`"
+  expect outcome("double(1)(2)") == "expected a function, but this is `Int`"
+  expect outcome("missing(1)") == "`missing` isn't defined"
+}
+
+test "a variable always hides a function as a value, but in a call only if it's a function" {
+  expect outcome("let double = t; let x = double") == "T"
+  expect outcome("let double = t; let x = double(1)") == "Int"
+  expect outcome("let double = to_text; let x = double(1)") == "Text"
+  expect outcome("let double = to_text; let double = t; let x = double(1)") == "Int"
+  expect outcome("let print = double; let x = print(1)") == "Int"
+  expect outcome("let double = t; (double)(1)") == "expected a function, but this is `T`"
+  expect outcome("let half = t; let x = half[T]") == "`half` takes 0 type arguments, not 1"
 }

@@ -82,7 +82,15 @@ fn Writer.write(edit self, code: Code, lowest: Int = 0) {
     :literal(:bool(value)) => @text.add("{value}")
     :literal(:text(value)) => @text.add(lexer.quote(value))
     :load(variable) => @text.add(@uses[variable].name)
+    :function(function) => @text.add(@name(function))
+    :built_in_function(operator) => @text.add(operator.symbol)
     :call(function, arguments) => @call(@name(function), arguments)
+    :call_value(_, function, arguments) => {
+      // Without parentheses, this would be read as a direct call, which has another size.
+      is_named = function is :function(_) | :built_in_function(_)
+      @after(if is_named { "(" } else { "" }, function)
+      @call(if is_named { ")" } else { "" }, arguments)
+    }
     :construct(record_type, fields) => {
       @text.add("{@name(record_type)}(")
       for position, field in fields {
@@ -132,8 +140,8 @@ fn Writer.after(edit self, prefix: Str, code: Code, lowest: Int = 0) {
   @write(code, lowest)
 }
 
-fn Writer.call(edit self, name: Str, arguments: [Code]) {
-  @text.add("{name}(")
+fn Writer.call(edit self, prefix: Str, arguments: [Code]) {
+  @text.add("{prefix}(")
   for position, argument in arguments {
     @after(if position > 0 { ", " } else { "" }, argument)
   }

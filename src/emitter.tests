@@ -87,3 +87,8 @@ test "a function type stays built in, with concrete parameters and a concrete re
     """)
     .contains("record Rule_fn_Int \{ test: fn(fn() -> Int, Rule_fn_Int) -> fn(fn() -> Int) }\n")
 }
+
+test "a call of a value stays one" {
+  expect output("fn id[T](a: T) -> T \{ a } fn main() \{ (print)(id(to_text)((id[Int])(1))) }")
+    .contains("  (print)(id_fn_Int_Text(to_text)((id_Int)(1)))\n")
+}

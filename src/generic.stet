@@ -42,7 +42,10 @@ pub type Form =
 pub type Code =
   | literal(Literal)
   | load(variable: UseId)
+  | function(UseId)
+  | built_in_function(Operator)
   | call(function: UseId, arguments: List<Code>)
+  | call_value(function_type: UseId, function: Code, arguments: List<Code>)
   | construct(record_type: UseId, fields: List<Code>)
   | field(record_type: UseId, position: Size, record: Code)
   | absent(item_type: UseId)
@@ -74,9 +77,16 @@ pub fn function_of(parameters: [Term], result: Term) -> Term {
   :applied(Int(BuiltIn.function), parameters + [result])
 }
 
+pub fn Term.is_function(self) -> Bool { self is :applied(id, _) and id == Int(BuiltIn.function) }
+
 pub fn Definition.is_generic(self) -> Bool { not @type_parameters.is_empty() }
 pub fn Definition.members(self) -> [Use] { @uses[..@member_count] }
 pub fn Definition.result(self) -> read Term { @uses[@member_count].term }
+
+// Returns the type that a function has as a value.
+pub fn Definition.function_type(self) -> Term {
+  function_of(@members().map(member => member.term), @result())
+}
 
 // Returns the uses of a built-in type, which are its arguments. Its definition can't list them,
 // since a function type has any number.

@@ -1,6 +1,6 @@
 // The small runtime, which runs bytecode.
-import ./bytecode { Function, Word }
-import ./concrete { InstanceId }
+import ./bytecode { Function, FunctionId, Word }
+import ./concrete
 import ./syntax { Operator }
 
 // Endless recursion has to end in a message, and not by using up the computer's memory.
@@ -14,7 +14,7 @@ pub table Fault    | message: Str {
   stack_overflow   | "the stack is full"
 }
 
-type Frame { function: InstanceId, base: Size, next: Size = 0 }
+type Frame { function: FunctionId, base: Size, next: Size = 0 }
 type Stack { words: List<Word> = [] }
 
 // Runs main, and passes each line that it prints to `print`. If that fails, the program stops.
@@ -54,8 +54,12 @@ pub fn run<E>(functions: [Function], print: fn(Str) fails E) {
       :operate(:print) => print(as_text(stack.pop()))
       :operate(operator) => stack.operate(operator)
       :call(callee) => {
-        if callers.size == max_calls { fail Fault.stack_overflow }
-        callers.push(frame)
+        suspend(edit callers, frame)
+        frame = stack.enter(functions, callee)
+      }
+      :call_value(argument_words) => {
+        suspend(edit callers, frame)
+        callee = stack.callee_below(argument_words)
         frame = stack.enter(functions, callee)
       }
       :leave => {
@@ -67,6 +71,11 @@ pub fn run<E>(functions: [Function], print: fn(Str) fails E) {
   }
 }
 
+fn suspend(edit callers: List<Frame>, caller: Frame) {
+  if callers.size == max_calls { fail Fault.stack_overflow }
+  callers.push(caller)
+}
+
 fn Stack.pop(edit self) -> Word {
   @words.pop() else panic("checked code pushes before it pops")
 }
@@ -75,8 +84,15 @@ fn Stack.check_room(self, words: Size) {
   if @words.size + words > max_stack_words { fail Fault.stack_overflow }
 }
 
+// Returns the function that a value calls, and leaves just what that function takes.
+fn Stack.callee_below(edit self, argument_words: Size) -> FunctionId {
+  :function(id) = @words.remove(@words.size - argument_words - 1)
+    else panic("the checker found this to be a function")
+  id
+}
+
 // Starts a call, whose arguments are on top of the stack.
-fn Stack.enter(edit self, functions: [Function], id: InstanceId) -> Frame {
+fn Stack.enter(edit self, functions: [Function], id: FunctionId) -> Frame {
   base = @words.size - functions[id].argument_words
   variable_words = functions[id].frame_words - functions[id].argument_words
   @check_room(variable_words)

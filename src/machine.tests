@@ -10,6 +10,8 @@ const library = """
   fn say(n: Int) \{ print(to_text(n)) }
   fn tell(b: Bool) \{ print(if b \{ "yes" } else \{ "no" }) }
   fn loud(b: Bool) -> Bool \{ print("ran"); b }
+  fn pick(b: Bool) -> fn(Bool) \{ print("picked"); tell }
+  fn again(n: Int) \{ if n > 0 \{ (again)(n - 1) } }
   fn depth(n: Int) -> Int \{ if n == 0 \{ 0 } else \{ 1 + depth(n - 1) } }
   """
 
@@ -58,4 +60,22 @@ test "a long linked list is built and dropped" {
     list = none; say(i)
     """)
     == "500000"
+}
+
+test "a function value is stored, and called with arguments of any size" {
+  expect output("""
+    let p = Pair(first: swap[Unit, Pair[Int, Int]], second: Pair(first: print, second: to_text))
+    let q = p.first(Pair(first: \{}, second: Pair(first: 1, second: 2))).first
+    var f = say; f(q.first); p.second.first(p.second.second(q.second))
+    """)
+    == "1 2"
+}
+
+test "the function is evaluated before its arguments" {
+  expect output("pick(true)(loud(true))") == "picked ran yes"
+  expect output("var f = say; f(\{ f = again; 1 })") == "1"
+}
+
+test "a call of a value counts toward the stack's limit" {
+  expect output("again(999999); say(1); again(1000000); say(2)") == "1 stack_overflow"
 }

@@ -85,3 +85,21 @@ test "function types have the same layout if their parameters, in order, and the
   kinds = ["fn(Int, Text)", "fn(Text, Int)", "fn(Int) -> Text", "fn(Int)", "fn()", "Option[Unit]"]
   expect merges("fn main() \{ {kinds.map(kind => "need[{kind}]()").join("; ")} }") == ""
 }
+
+test "copies merge whatever is passed to them, but not if they name functions that differ" {
+  source = """
+    open fn unit[T]() -> Text
+    fn unit for Meters() -> Text \{ "m" }
+    fn unit for Seconds() -> Text \{ "s" }
+    fn use[T](f: fn() -> Text) \{ print(f()) }
+    fn name[T]() \{ let never_called = unit[T] }
+    fn main() \{
+      use[Meters](unit[Meters]); use[Seconds](unit[Seconds])
+      name[Meters](); name[Seconds]()
+    }
+    """
+
+  expect merges(source) == "use[Seconds]=use[Meters]"
+  expect merges(source.replace(`"s"`, `"m"`))
+    == "name[Seconds]=name[Meters] unit[Seconds]=unit[Meters] use[Seconds]=use[Meters]"
+}

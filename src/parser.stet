@@ -168,8 +168,8 @@ fn Parser.statement(edit self) -> Expression {
   }
 
   expression = @expression()
-  if expression.form is :variable(text) and @eat("=") {
-    return Expression { at, form: :assign(Name { at, text }, @expression()) }
+  if expression.form is :name(target) and target.arguments.is_empty() and @eat("=") {
+    return Expression { at, form: :assign(Name { at, text: target.name.text }, @expression()) }
   }
 
   expression
@@ -193,7 +193,7 @@ fn Parser.expression(edit self, lowest: Int = 0) -> Expression {
   var left = if @operator(1, lowest) is some(prefix) {
     Expression { at: start, form: :operate(prefix, [@expression(prefix.precedence)]) }
   } else {
-    @primary_with_fields()
+    @primary_with_suffixes()
   }
 
   loop {
@@ -204,15 +204,20 @@ fn Parser.expression(edit self, lowest: Int = 0) -> Expression {
   }
 }
 
-fn Parser.primary_with_fields(edit self) -> Expression {
+fn Parser.primary_with_suffixes(edit self) -> Expression {
   start = @peek().at
   var value = Expression { at: start, form: @primary() }
-  while @eat(".") {
-    name = @name()
-    value = Expression { at: name.at, form: :field(value, name) }
+  loop {
+    if @eat(".") {
+      name = @name()
+      value = Expression { at: name.at, form: :field(value, name) }
+    } else if @continues_with("(") {
+      at = @peek().at
+      value = Expression { at, form: :call_value(value, @arguments()) }
+    } else {
+      return value
+    }
   }
-
-  value
 }
 
 fn Parser.primary(edit self) -> Form {
@@ -228,22 +233,22 @@ fn Parser.primary(edit self) -> Form {
       @next += 1
       :literal(:text(token.text))
     }
-    :name => @variable_or_call()
+    :name => @name_or_call()
     :type_name => @construction()
     :symbol | :end => @keyword_or_bracket()
   }
 }
 
-fn Parser.variable_or_call(edit self) -> Form {
-  function = @reference(:name)
-  if function.arguments.is_empty() and not @continues_with("(") {
-    return :variable(function.name.text)
-  }
+fn Parser.name_or_call(edit self) -> Form {
+  reference = @reference(:name)
+  if @continues_with("(") { :call(reference, @arguments()) } else { :name(reference) }
+}
 
+fn Parser.arguments(edit self) -> List<Expression> {
   @skip("(")
   var arguments = List<Expression>()
   while @has_item(arguments.size, ")") { arguments.push(@expression()) }
-  :call(function, arguments)
+  arguments
 }
 
 fn Parser.construction(edit self) -> Form {

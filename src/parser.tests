@@ -1,10 +1,12 @@
 // Shows an expression with all of its grouping.
 fn grouped(expression: Expression) -> Text {
   match expression.form {
-    :variable(name) => name
+    :name(reference) => reference.name.text
     :operate(operator, operands) => "({operator.symbol} {operands.map(x => grouped(x)).join(" ")})"
     :field(record, name) => "{grouped(record)}.{name.text}"
     :call(function, arguments) => "{function.name.text}({arguments.map(x => grouped(x)).join(" ")})"
+    :call_value(function, arguments) =>
+      "<{grouped(function)}>({arguments.map(x => grouped(x)).join(" ")})"
     :block(statements) => statements.map(x => grouped(x)).join("; ")
     else => "other"
   }
@@ -23,6 +25,7 @@ fn refusal(source: Str) -> Text {
 expect body("a - b - c * -d.x") == "(- (- a b) (* c (- d.x)))"
 expect body("not a == b and c or d") == "(or (and (not (== a b)) c) d)"
 expect body("(a + b) * f[Int](c, d,).x") == "(* (+ a b) f(c d).x)"
+expect body("-f(a)(b, c).next() * (g)(d)") == "(* (- <<f(a)>(b c).next>()) <g>(d))"
 
 // From README.md, loosest first. The emitter and the models share the parser's table, so none of
 // them would notice a mistake in it.
@@ -48,6 +51,7 @@ test "every pair of operators groups as README.md says" {
 test "a line break ends a statement, unless the statement is unfinished" {
   expect body("a\n-b") == "a; (- b)"
   expect body("a\n(b)") == "a; b"
+  expect body("f(a)\n(b).c\n(d); f[Int]\n(e)") == "f(a); b.c; d; f; e"
   expect body("a -\nb; c") == "(- a b); c"
 }
 

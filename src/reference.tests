@@ -1,10 +1,11 @@
 // A slow interpreter for generic programs, which shares only the parser with the compiler. It makes
 // no copies and infers no types. An open function chooses its case by its written type argument, or
 // else by its first argument, since a value carries its record's name. So a program has to write
-// all of its type arguments, or none.
+// all of its type arguments, or none. Without types, it can't tell whether a variable hides a
+// function in a call, so one that does has to be called as `(f)(x)`.
 import ./census { Scope, Type, named }
 import ./parser
-import ./syntax { Declaration, Expression, Operator }
+import ./syntax { Declaration, Expression, Operator, Reference }
 
 type Value =
   | unit
@@ -13,6 +14,7 @@ type Value =
   | text(Text)
   | option(List<Value>)
   | record(name: Text, fields: List<(Text, Value)>)
+  | function(Type)
 
 type Variables = List<(Text, Value)>
 
@@ -38,6 +40,7 @@ fn type_name(value: Value) -> Text {
     :text(_) => "Text"
     :option(_) => "Option"
     :record(name, _) => name
+    :function(_) => "fn"
   }
 }
 
@@ -71,6 +74,21 @@ fn Interpreter.call(edit self, function: Type, arguments: [Value]) -> Value {
   panic("there's no function {function.name}")
 }
 
+fn Interpreter.call_value(edit self, function: Value, arguments: [Value]) -> Value {
+  :function(name) = function else panic("not a function")
+  @call(name, arguments)
+}
+
+fn Interpreter.is_function(self, name: Str) -> Bool {
+  name is "print" | "to_text" or @declarations.any(declaration => declaration.name.text == name)
+}
+
+fn Interpreter.look_up(self, written: Reference, variables: [(Text, Value)]) -> Value {
+  variable = variables.last_where(pair => pair.0 == written.name.text)
+    else return :function(census.resolve_name(written, @types))
+  variable.1
+}
+
 fn case_name(function: Type, arguments: [Value]) -> Text {
   if function.arguments is [written] { written.name } else { type_name(arguments[0]) }
 }
@@ -90,10 +108,14 @@ fn Interpreter.evaluate(edit self, expression: Expression, edit variables: Varia
     :literal(:int(value)) => :int(value)
     :literal(:bool(value)) => :bool(value)
     :literal(:text(value)) => :text(value)
-    :variable(name) => variables[position(variables, name)].1
-    :call(function, arguments) => {
-      values = arguments.map(argument => @evaluate(argument, edit variables))
-      @call(census.resolve_name(function, @types), values)
+    :name(written) => @look_up(written, variables)
+    :call(written, arguments) => {
+      function = @look_up(written, if @is_function(written.name.text) { [] } else { variables })
+      @call_value(function, arguments.map(argument => @evaluate(argument, edit variables)))
+    }
+    :call_value(callee, arguments) => {
+      function = @evaluate(callee, edit variables)
+      @call_value(function, arguments.map(argument => @evaluate(argument, edit variables)))
     }
     :construct(record, fields, values) => :record(
       record.name.text,

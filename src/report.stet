@@ -18,11 +18,13 @@ fn size_of(definition: Definition) -> Int {
 
 fn expression_count(code: Code) -> Int {
   1 + match code {
-    :literal(_) | :load(_) | :absent(_) => 0
+    :literal(_) | :load(_) | :function(_) | :built_in_function(_) | :absent(_) => 0
     :field(_, _, inner) | :present(_, inner) | :declare(_, inner) | :assign(_, inner) =>
       expression_count(inner)
     :call(_, parts) | :construct(_, parts) | :operate(_, parts) | :block(parts) =>
       parts.sum(part => expression_count(part))
+    :call_value(_, function, arguments) =>
+      expression_count(function) + arguments.sum(argument => expression_count(argument))
     :branch(subject, then, otherwise) | :unwrap(_, subject, then, otherwise) => {
       expression_count(subject) + expression_count(then) + expression_count(otherwise)
     }

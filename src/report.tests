@@ -39,6 +39,12 @@ test "generic definitions are ranked by growth, and unused ones are left out" {
 expect report_on("fn main() \{}")
   == "No generic definition is used.\nSize: 2 as written, 2 with every copy, 2 after merging.\n"
 
+// By hand: main is itself and a block, and then 2, 3, 2 and 3 for its statements.
+test "a function's name is one expression, and so is the value that a call calls" {
+  expect report_on(`fn main() { print("a"); (print)("b"); let say = print; say("c") }`)
+    .contains("Size: 12 as written")
+}
+
 // A declaration's figures, worked out from the texts of the source and the output.
 type Figures { position: Int, size: Int, copies: Int = 0, kept: Int = 0 }
 
@@ -51,9 +57,10 @@ fn written_size(declaration: Declaration) -> Int {
 
 fn nodes_in(expression: Expression) -> Int {
   1 + match expression.form {
-    :literal(_) | :variable(_) | :absent(_) => 0
+    :literal(_) | :name(_) | :absent(_) => 0
     :field(x, _) | :present(x) | :declare(_, _, _, x) | :assign(_, x) => nodes_in(x)
     :call(_, xs) | :operate(_, xs) | :block(xs) => xs.sum(x => nodes_in(x))
+    :call_value(x, xs) => nodes_in(x) + xs.sum(argument => nodes_in(argument))
     :construct(_, _, values) => values.sum(value => nodes_in(value))
     :repeat(x, y) => nodes_in(x) + nodes_in(y)
     :branch(x, y, z) | :unwrap(_, x, y, z) => nodes_in(x) + nodes_in(y) + nodes_in(z)

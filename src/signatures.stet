@@ -107,9 +107,12 @@ pub fn find(program: Program, name: Name) -> DefinitionId {
 }
 
 pub fn check_count(name: Name, noun: Str, wanted: Size, given: Size) {
-  if given == wanted { return }
+  if given != wanted { fail wrong_count(name, noun, wanted, given) }
+}
+
+pub fn wrong_count(name: Name, noun: Str, wanted: Size, given: Size) -> Problem {
   amount = wanted.with_noun(noun, "{noun}s")
-  fail Problem { at: name.at, message: "`{name.text}` takes {amount}, not {given}" }
+  Problem { at: name.at, message: "`{name.text}` takes {amount}, not {given}" }
 }
 
 // Resolves a type that's written inside `owner`, whose type parameters are in scope.

@@ -133,6 +133,24 @@ test "a record that grows through a function type stops, and that type is a step
     """
 }
 
+test "naming a function needs its copy, and is a step in a chain" {
+  expect outcome("fn main() \{ let f = weigh[Box[Int]] }")
+    == "Box[Int] main weigh[Box[Int]] weigh[Int]"
+
+  code = "fn main() \{ let f = grow[Int] }\nfn grow[T]() \{ let next = grow[fn() -> T] }"
+  expect outcome(code, Limits { max_names: 3 }) == """
+    t:2:27: types keep growing: one combination has over 3 names (--max-names)
+      t:1:21: main needs grow[Int]
+      t:2:27: grow[Int] needs grow[fn() -> Int]
+      t:2:27: grow[fn() -> Int] needs grow[fn() -> fn() -> Int]
+    """
+}
+
+test "a function type is needed for a call of a value, even if no variable holds it" {
+  expect outcome(`fn main() { (print)("a") }`, Limits { max_copies: 0 })
+    .ends_with("main needs fn(Text)")
+}
+
 expect outcome("fn main() \{ if let f = none[fn(Int)] \{ let n = weigh(f) } }")
   .contains("`weigh` has no case for `fn(Int)`\n")
 

@@ -40,8 +40,9 @@ pub data Expression { at: Size, form: Form }
 
 pub type Form =
   | literal(Literal)
-  | variable(Text)
+  | name(Reference)  // Of a variable or a function.
   | call(function: Reference, arguments: List<Expression>)
+  | call_value(function: Expression, arguments: List<Expression>)
   | construct(record: Reference, fields: List<Name>, values: List<Expression>)
   | field(record: Expression, field: Name)
   | absent(item_type: TypeName?)
