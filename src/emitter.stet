@@ -2,7 +2,7 @@
 import ./concrete { InstanceId, Program }
 import ./generic { Code, Use, UseId }
 import ./lexer
-import ./naming
+import ./naming { Mentions, Variable }
 import ./syntax { Operator, tightest }
 
 // Writes one record or function.
@@ -11,6 +11,8 @@ type Writer {
   names: [Text],
   uses: [Use],
   links: [InstanceId],
+  renamed: Map<UseId, Text> = Map(),
+  mentions: Mentions = Mentions {},
   text: Text = "",
   indent: Size = 0,
 }
@@ -40,18 +42,38 @@ fn heading(program: Program, id: InstanceId) -> Text {
 fn declaration(program: Program, names: [Text], id: InstanceId) -> Text {
   definition = program.definition_of(id)
   var writer = Writer { program, names, uses: definition.uses, links: program.instances[id].links }
-  members = List.filled_by(definition.member_count, use => writer.with_type(use)).join(", ")
   :function(body) = definition.form else {
+    members = writer.members(definition.member_count)
     return "record {names[id]} {if members.is_empty() { "\{}" } else { "\{ {members} }" }}\n"
   }
 
-  arrow = writer.arrow(writer.links[definition.member_count])
+  // Writing the body shows which functions it mentions, and so whether a variable is in the way.
   writer.write(body)
-  "fn {names[id]}({members}){arrow} {writer.text}\n"
+  writer.renamed = naming.renamed_variables(writer.variables(), writer.mentions)
+  if not writer.renamed.is_empty() {
+    writer.text = ""
+    writer.write(body)
+  }
+
+  arrow = writer.arrow(writer.links[definition.member_count])
+  "fn {names[id]}({writer.members(definition.member_count)}){arrow} {writer.text}\n"
+}
+
+// Returns one for each use. Those that aren't variables have an empty name, which hides nothing.
+fn Writer.variables(self) -> List<Variable> {
+  List.filled_by(@uses.size, use => Variable {
+    name: @uses[use].name,
+    is_function: @program.definition_of(@links[use]).form is :built_in(:function),
+  })
 }
 
 fn Writer.name(self, use: UseId) -> Text { @name_of_instance(@links[use]) }
-fn Writer.with_type(self, use: UseId) -> Text { "{@uses[use].name}: {@name(use)}" }
+fn Writer.variable(self, use: UseId) -> Text { @renamed.get(use) else @uses[use].name }
+fn Writer.with_type(self, use: UseId) -> Text { "{@variable(use)}: {@name(use)}" }
+
+fn Writer.members(self, count: Size) -> Text {
+  List.filled_by(count, use => @with_type(use)).join(", ")
+}
 
 // An Option or a function value is a pointer whatever it points to, so its type stays built in.
 fn Writer.name_of_instance(self, id: InstanceId) -> Text {
@@ -81,15 +103,16 @@ fn Writer.write(edit self, code: Code, lowest: Int = 0) {
     :literal(:int(value)) => @text.add_int(value)
     :literal(:bool(value)) => @text.add("{value}")
     :literal(:text(value)) => @text.add(lexer.quote(value))
-    :load(variable) => @text.add(@uses[variable].name)
-    :function(function) => @text.add(@name(function))
-    :built_in_function(operator) => @text.add(operator.symbol)
+    :load(variable) => @text.add(@variable(variable))
+    :function(function) => @function(@name(function))
+    :built_in_function(operator) => @function(operator.symbol)
     :call(function, arguments) => @call(@name(function), arguments)
     :call_value(_, function, arguments) => {
       // Without parentheses, this would be read as a direct call, which has another size.
       is_named = function is :function(_) | :built_in_function(_)
       @after(if is_named { "(" } else { "" }, function)
-      @call(if is_named { ")" } else { "" }, arguments)
+      if is_named { @text.add(")") }
+      @arguments(arguments)
     }
     :construct(record_type, fields) => {
       @text.add("{@name(record_type)}(")
@@ -119,7 +142,7 @@ fn Writer.write(edit self, code: Code, lowest: Int = 0) {
       @arms(then, otherwise)
     }
     :unwrap(variable, option, then, otherwise) => {
-      @after("if let {@uses[variable].name} = ", option)
+      @after("if let {@variable(variable)} = ", option)
       @arms(then, otherwise)
     }
     :repeat(condition, body) => {
@@ -131,7 +154,7 @@ fn Writer.write(edit self, code: Code, lowest: Int = 0) {
       keyword = if @uses[variable].is_var { "var" } else { "let" }
       @after("{keyword} {@with_type(variable)} = ", value)
     }
-    :assign(variable, value) => @after("{@uses[variable].name} = ", value)
+    :assign(variable, value) => @after("{@variable(variable)} = ", value)
   }
 }
 
@@ -140,8 +163,19 @@ fn Writer.after(edit self, prefix: Str, code: Code, lowest: Int = 0) {
   @write(code, lowest)
 }
 
-fn Writer.call(edit self, prefix: Str, arguments: [Code]) {
-  @text.add("{prefix}(")
+fn Writer.function(edit self, name: Str) {
+  @mentions.named.add(name)
+  @text.add(name)
+}
+
+fn Writer.call(edit self, name: Str, arguments: [Code]) {
+  @mentions.called.add(name)
+  @text.add(name)
+  @arguments(arguments)
+}
+
+fn Writer.arguments(edit self, arguments: [Code]) {
+  @text.add("(")
   for position, argument in arguments {
     @after(if position > 0 { ", " } else { "" }, argument)
   }

@@ -92,3 +92,37 @@ test "a call of a value stays one" {
   expect output("fn id[T](a: T) -> T \{ a } fn main() \{ (print)(id(to_text)((id[Int])(1))) }")
     .contains("  (print)(id_fn_Int_Text(to_text)((id_Int)(1)))\n")
 }
+
+test "a variable is renamed in just the copy where its type would make it hide a function" {
+  text = output("""
+    fn keep[T](print: T, print_2: Int) -> T \{ print("kept"); print }
+    fn main() \{ keep(print, keep(1, 2))("a") }
+    """)
+
+  expect text.contains(`(print: Int, print_2: Int) -> Int {` + "\n  print(\"kept\")\n  print\n")
+  expect text.contains(
+    `(print_3: fn(Text), print_2: Int) -> fn(Text) {` + "\n  print(\"kept\")\n  print_3\n"
+  )
+}
+
+test "a variable doesn't hide the copy or the survivor that's named in place of a function" {
+  expect output("""
+    fn id[T](a: T) -> T \{ a }
+    fn one() -> Int \{ 1 }
+    fn uno() -> Int \{ 1 }
+    fn one_2() -> Int \{ 2 }
+    fn main() \{
+      var one = one()
+      if let id_Int = some(uno) \{ one = id(id_Int()) + (one_2)() }
+    }
+    """)
+    .ends_with("""
+      fn main() \{
+        var one_3: Int = one()
+        if let id_Int_2 = some(one) \{
+          one_3 = id_Int(id_Int_2()) + (one_2)()
+        }
+      }
+
+      """)
+}

@@ -1,4 +1,4 @@
-// Chooses the name that each instance has in the output.
+// Chooses the name that each instance and each variable has in the output.
 import ./concrete { InstanceId, Program }
 
 // A longer name wouldn't be read, and the comment above each copy gives its combination in full.
@@ -27,9 +27,7 @@ pub fn output_names(program: Program) -> List<Text> {
 
     var name = copy wished
     while taken.has(name) or (program.is_copy(id) and reserved.has(name)) {
-      edit number = last_numbers.get_or_insert(wished, 1)
-      number += 1
-      name = "{wished}_{number}"
+      name = numbered(wished, edit last_numbers)
     }
 
     taken.add(name)
@@ -41,4 +39,40 @@ pub fn output_names(program: Program) -> List<Text> {
 
 fn wish(program: Program, id: InstanceId) -> Text {
   program.title(id, max_names).split_in(separators).filter(part => not part.is_empty()).join("_")
+}
+
+pub data Variable { name: Str, is_function: Bool }
+
+// The output's names for the functions that one definition calls, and that it names as values.
+pub data Mentions { called: Set<Text> = Set(), named: Set<Text> = Set() }
+
+fn Mentions.could_be_hidden_by(self, name: Str, is_function: Bool) -> Bool {
+  @named.has(name) or (is_function and @called.has(name))
+}
+
+// A variable that hid nothing in the source may do so in the output, where functions have new names
+// and a type parameter may have become a function type. Returns a new name for each one that could.
+pub fn renamed_variables(variables: [Variable], mentions: Mentions) -> Map<Size, Text> {
+  var renamed = Map<Size, Text>(), last_numbers = Map<Text, Int>()
+  var taken = Set.of(variables.map(variable => "{variable.name}"))
+  for id, variable in variables {
+    if not mentions.could_be_hidden_by(variable.name, variable.is_function) { continue }
+
+    var name: Text = variable.name
+    while taken.has(name) or mentions.could_be_hidden_by(name, variable.is_function) {
+      name = numbered(variable.name, edit last_numbers)
+    }
+
+    taken.add(name)
+    renamed[id] = name
+  }
+
+  renamed
+}
+
+// Returns the name with the next number that it hasn't had.
+fn numbered(name: Str, edit last_numbers: Map<Text, Int>) -> Text {
+  edit number = last_numbers.get_or_insert(name, 1)
+  number += 1
+  "{name}_{number}"
 }
