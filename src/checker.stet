@@ -1,7 +1,8 @@
 // Checks the types in each function's body, once for all of its copies, and turns it into Code.
 //
-// Types flow from left to right. An expression is checked against the type that its place needs, if
-// that's known, and type arguments are inferred from that type and then from each argument in turn.
+// Types flow from left to right. An expression is checked against the type that its place needs,
+// and type arguments are inferred from as much of that as is known, and then from each argument in
+// turn.
 import ./generic {
   BuiltIn, Code, Definition, DefinitionId, Program, Term, TooManyNames, Use, UseId,
 }
@@ -69,36 +70,49 @@ fn no_variable(at: Size, name: Str) -> Problem {
   Problem { at, message: "there's no variable called `{name}`" }
 }
 
-fn Checker.check(edit self, expression: Expression, wanted: Term?) -> Typed {
-  max_depth syntax.max_nesting
-
-  at = expression.at
-  typed = @infer(expression, wanted) catch TooManyNames(_) { fail problem.too_many_names(at) }
-  typed.term.check_size() catch _ { fail problem.too_many_names(at) }
-  if wanted is some(term) and term != typed.term {
-    fail @mismatch(at, "`{@show(term)}`", typed.term)
+// If `wanted` is only partly known, comparing the answer with it is left to whoever asked for it.
+fn Checker.check(edit self, expression: Expression, wanted: Term) -> Typed {
+  typed = @infer(expression, wanted)
+  if wanted.is_known() and wanted != typed.term {
+    fail @mismatch(expression.at, "`{@show(wanted)}`", typed.term)
   }
 
   typed
 }
 
-// Here `hint` only fills in what the expression leaves open. `check` compares the answer with it.
-fn Checker.infer(edit self, expression: Expression, hint: Term?) -> Typed {
+// Here `hint` only fills in what the expression leaves open.
+fn Checker.infer(edit self, expression: Expression, hint: Term) -> Typed {
+  max_depth syntax.max_nesting
+
+  at = expression.at
+  typed = @infer_form(expression, hint) catch TooManyNames(_) { fail problem.too_many_names(at) }
+  typed.term.check_size() catch _ { fail problem.too_many_names(at) }
+  typed
+}
+
+fn Checker.infer_form(edit self, expression: Expression, hint: Term) -> Typed {
   at = expression.at
   match expression.form {
     :literal(literal) => Typed { code: :literal(literal), term: type_of(literal).term() }
     :name(reference) => @name(at, reference, hint)
     :call(function, arguments) => @call(function, arguments, hint)
-    :call_value(function, arguments) => @call_value(function.at, @check(function, none), arguments)
+    :call_value(function, arguments) => {
+      needed = generic.function_of(List.filled(arguments.size, Term.unknown), hint)
+      needed.check_size()
+      @call_value(function.at, @infer(function, needed), arguments)
+    }
     :construct(record, fields, values) => @construct(record, fields, values, hint)
     :field(record, name) => @field(record, name)
     :absent(written) => {
-      known: Term? = if written is some(name) { @resolve(name) } else { item_of(hint) }
-      item = known else fail Problem { at, message: "say which type this is, as in `none[Int]`" }
+      item = if written is some(name) { @resolve(name) } else { item_of(hint) else :unknown }
+      if not item.is_known() {
+        fail Problem { at, message: "say which type this is, as in `none[Int]`" }
+      }
+
       Typed { code: :absent(@add_use(at, item)), term: generic.option_of(item) }
     }
     :present(value) => {
-      item = @check(value, item_of(hint))
+      item = @check(value, item_of(hint) else :unknown)
       term = generic.option_of(item.term)
       Typed { code: :present(@add_use(at, item.term), take item.code), term }
     }
@@ -110,7 +124,7 @@ fn Checker.infer(edit self, expression: Expression, hint: Term?) -> Typed {
       Typed { code: :branch(take test.code, take yes.code, take no.code), term: no.term }
     }
     :unwrap(name, subject, then, otherwise) => {
-      option = @check(subject, none)
+      option = @check(subject, :unknown)
       item = item_of(option.term) else fail @mismatch(subject.at, "an `Option`", option.term)
       outer_size = @scope.size()
       id = @add_variable(name, item, is_var: false)
@@ -125,7 +139,7 @@ fn Checker.infer(edit self, expression: Expression, hint: Term?) -> Typed {
     }
     :block(statements) => @block(statements, hint)
     :declare(name, is_var, written, value) => {
-      typed = @check(value, written.map(type_name => @resolve(type_name)))
+      typed = @check(value, written.map(type_name => @resolve(type_name)) else :unknown)
       unit(:declare(@add_variable(name, typed.term, is_var), take typed.code))
     }
     :assign(name, value) => {
@@ -147,9 +161,9 @@ fn arguments_of(term: Term, built_in: BuiltIn) -> List<Term>? {
   if id == Int(built_in) { arguments } else { none }
 }
 
-fn item_of(option: Term?) -> Term? { (try arguments_of(try option, :option))[0] }
+fn item_of(option: Term) -> Term? { (try arguments_of(option, :option))[0] }
 
-fn Checker.block(edit self, statements: [Expression], hint: Term?) -> Typed {
+fn Checker.block(edit self, statements: [Expression], hint: Term) -> Typed {
   outer_size = @scope.size()
   var codes = List<Code>(), term = BuiltIn.unit.term()
   for position, statement in statements {
@@ -178,7 +192,7 @@ fn operator_types(operator: Operator) -> (List<BuiltIn>, BuiltIn) {
 
 fn Checker.operate(edit self, operator: Operator, operands: [Expression]) -> Typed {
   (allowed, gives) = operator_types(operator)
-  first = @check(operands[0], none)
+  first = @check(operands[0], :unknown)
   if not allowed.any(built_in => built_in.term() == first.term) {
     names = allowed.map(built_in => "`{built_in.type_name}`").join(" or ")
     fail @mismatch(operands[0].at, names, first.term)
@@ -190,7 +204,7 @@ fn Checker.operate(edit self, operator: Operator, operands: [Expression]) -> Typ
 }
 
 fn Checker.field(edit self, record: Expression, name: Name) -> Typed {
-  typed = @check(record, none)
+  typed = @check(record, :unknown)
   if typed.term is :applied(id, arguments)
       and @program.definitions[id].positions.get(name.text) is some(position) {
     term = @program.definitions[id].uses[position].term.instance(arguments)
@@ -201,7 +215,7 @@ fn Checker.field(edit self, record: Expression, name: Name) -> Typed {
 }
 
 // As a value, a name means the variable if there is one, and otherwise the function.
-fn Checker.name(edit self, at: Size, written: Reference, hint: Term?) -> Typed {
+fn Checker.name(edit self, at: Size, written: Reference, hint: Term) -> Typed {
   name = written.name
   if @scope.find(name.text) is some(variable) { return @load(variable, written) }
   if syntax.built_in_function(name.text) is some(operator) {
@@ -241,7 +255,7 @@ fn Checker.is_function(self, name: Str) -> Bool {
   @program.ids.has(name) or syntax.built_in_function(name) is not none
 }
 
-fn Checker.call(edit self, function: Reference, arguments: [Expression], hint: Term?) -> Typed {
+fn Checker.call(edit self, function: Reference, arguments: [Expression], hint: Term) -> Typed {
   name = function.name
 
   // A variable only hides a function if its own type is a function type here, before any copying.
@@ -268,7 +282,7 @@ fn Checker.construct(
   record: Reference,
   fields: [Name],
   values: [Expression],
-  hint: Term?,
+  hint: Term,
 ) -> Typed {
   name = record.name
   not_a_record = Problem { at: name.at, message: "`{name.text}` isn't a record" }
@@ -299,50 +313,64 @@ fn Checker.apply(
   written: Reference,
   values: [Expression],
   gives: Term,
-  hint: Term?,
+  hint: Term,
 ) -> (List<Code>, List<Term>) {
   parameters = copy @program.definitions[id].type_parameters
-  var bindings = List<Term?>.filled(parameters.size, none)
+  var bindings = List.filled(parameters.size, Term.unknown)
   if not written.arguments.is_empty() {
     signatures.check_count(written.name, "type argument", parameters.size, written.arguments.size)
     for position, argument in written.arguments { bindings[position] = @resolve(argument) }
-  } else if hint is some(wanted) {
-    _ = bind(gives, wanted, edit bindings)  // If they don't fit, `check` finds the mismatch.
+  } else {
+    _ = bind(gives, hint, edit bindings)  // If they don't fit, `check` finds the mismatch.
   }
 
   var codes = List<Code>()
   for position, value in values {
     pattern = copy @program.definitions[id].uses[position].term
-    typed = @check(value, pattern.fill(bindings))
+    typed = @check(value, pattern.instance(bindings))
     if not bind(pattern, typed.term, edit bindings) {
-      fail @mismatch(value.at, "`{@program.show(pattern, parameters)}`", typed.term)
+      // What's wrong with a function is usually a type that an earlier argument settled.
+      names = if typed.term.is_function() { @settled(parameters, bindings) } else { parameters }
+      fail @mismatch(value.at, "`{@program.show(pattern, names)}`", typed.term)
     }
 
     codes.push(take typed.code)
   }
 
-  var types = List<Term>()
-  for position, binding in bindings {
-    types.push(binding else fail Problem {
+  if bindings.find_where(binding => not binding.is_known()) is some(position) {
+    fail Problem {
       at: written.name.at,
       message: "can't infer `{parameters[position]}`, so write `{written.name.text}[...]`",
-    })
+    }
   }
 
-  (codes, types)
+  (codes, bindings)
+}
+
+// Returns the type that each parameter stands for, or its own name if that isn't known yet.
+fn Checker.settled(self, parameters: [Text], bindings: [Term]) -> List<Text> {
+  List.filled_by(parameters.size, at => if bindings[at].is_known() {
+    @show(bindings[at])
+  } else {
+    parameters[at]
+  })
 }
 
 // Binds the pattern's parameters so that it equals the term, and returns whether that's possible.
 // The term's own parameters belong to the function that's being checked, and are never bound.
-fn bind(pattern: Term, term: Term, edit bindings: [Term?]) -> Bool {
+// A binding that's only partly known is a hint, which gives way to the term.
+fn bind(pattern: Term, term: Term, edit bindings: [Term]) -> Bool {
+  if term is :unknown { return true }
   match pattern {
     :parameter(position) => {
-      if bindings[position] is none { bindings[position] = term }
-      bindings[position] == term
+      if bindings[position].is_known() { return bindings[position] == term or not term.is_known() }
+      bindings[position] = term.completed_by(bindings[position])
+      true
     }
+    :unknown => panic("a signature is known")
     :applied(id, patterns) => {
       :applied(found, arguments) = term else return false
-      if found != id { return false }
+      if found != id or arguments.size != patterns.size { return false }
       for position, inner in patterns {
         if not bind(inner, arguments[position], edit bindings) { return false }
       }

@@ -6,6 +6,15 @@ const library = """
   fn half[T](both: Pair[T, T]) -> T \{ both.first }
   fn is_some[T](option: Option[T]) -> Bool \{ if let x = option \{ true } else \{ false } }
   fn double(n: Int) -> Int \{ n * 2 }
+  open fn show[T](value: T) -> Text
+  fn id[T](value: T) -> T \{ value }
+  fn apply[A, B](a: A, f: fn(A) -> B) -> B \{ f(a) }
+  fn maybe[A, B](a: A, f: Option[fn(A) -> B]) -> Option[B] \{ none }
+  fn flip[A, B](f: fn(A) -> B, a: A) -> B \{ f(a) }
+  fn shower[T]() -> fn(T) -> Text \{ show }
+  fn maker[T]() -> fn() -> Option[T] \{ nothing }
+  fn choose[T](a: T, b: T) -> T \{ a }
+  fn mix[A, B, C](f: fn(Pair[Int, A], Pair[B, Bool]) -> C) -> Pair[A, B] \{ mix(f) }
   fn nothing[T]() -> Option[T] \{ none }
   fn or_else[T](option: Option[T], other: T) -> T \{ if let x = option \{ x } else \{ other } }
   """
@@ -116,4 +125,33 @@ test "a variable always hides a function as a value, but in a call only if it's 
   expect outcome("let print = double; let x = print(1)") == "Int"
   expect outcome("let double = t; (double)(1)") == "expected a function, but this is `T`"
   expect outcome("let half = t; let x = half[T]") == "`half` takes 0 type arguments, not 1"
+}
+
+test "type arguments are inferred from as much of the needed type as is known" {
+  function = each("show", "id(show)", "if true \{ show } else \{ show }", "shower()")
+  expect outcome("let x = apply(t, {function})") == "Text"
+  expect outcome("let x = maybe(t, some({function}))") == "Option[Text]"
+}
+
+test "what's known of a needed type is put together from all of its parts" {
+  expect outcome("let x = apply(some(t), id)") == "Option[T]"
+  expect outcome("let x: Int = flip(id, 1)") == "Int"
+  expect outcome("let x = mix(choose)") == "Pair[Bool, Int]"
+  expect outcome("let x: Option[T] = maker()()") == "Option[T]"
+}
+
+test "where too little is known, the message asks for type arguments" {
+  expect outcome("let x = flip(show, 1)") == "can't infer `T`, so write `show[...]`"
+  expect outcome("let x = apply(1, half)") == "can't infer `T`, so write `half[...]`"
+  expect outcome("let x = maybe(1, none)") == "say which type this is, as in `none[Int]`"
+}
+
+test "a function has to fit the part of the needed type that's known" {
+  function = each("double", "id(double)", "\{ double }")
+  expect outcome("let x = apply(t, {function})")
+    == "expected `fn(T) -> B`, but this is `fn(Int) -> Int`"
+  expect outcome("let x = apply(1, choose[Int])")
+    == "expected `fn(Int) -> B`, but this is `fn(Int, Int) -> Int`"
+  expect outcome("let x = apply(1, nothing[Int])")
+    == "expected `fn(Int) -> B`, but this is `fn() -> Option[Int]`"
 }

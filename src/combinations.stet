@@ -39,6 +39,7 @@ pub fn Combinations.combine(edit self, term: Term, bindings: [CombinationId]) ->
 
       @add(Combination { definition, arguments })
     }
+    :unknown => panic("the checker infers all of a use's type")
   }
 }
 

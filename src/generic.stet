@@ -9,7 +9,10 @@ pub type UseId = Size         // A position in `Definition.uses`.
 
 // A type such as `Pair[T, Int]`, or a function with its type arguments, such as `swap[T, Int]`. The
 // arguments of a function type are its parameters, and then its result.
-pub type Term = parameter(Size) | applied(DefinitionId, arguments: List<Term>)
+pub type Term =
+  | parameter(Size)
+  | applied(DefinitionId, arguments: List<Term>)
+  | unknown  // A part of a needed type that has yet to be inferred. No use has one.
 
 // A few lines can double a type again and again, so its size needs a limit before any copy is made.
 pub const max_type_names = 1000
@@ -79,6 +82,24 @@ pub fn function_of(parameters: [Term], result: Term) -> Term {
 
 pub fn Term.is_function(self) -> Bool { self is :applied(id, _) and id == Int(BuiltIn.function) }
 
+pub fn Term.is_known(self) -> Bool {
+  match self {
+    :parameter(_) => true
+    :applied(_, arguments) => arguments.all(argument => argument.is_known())
+    :unknown => false
+  }
+}
+
+// Returns the term with each unknown part taken from the other, where that has the same shape.
+pub fn Term.completed_by(self, other: Term) -> Term {
+  match (self, other) {
+    (:unknown, _) => other
+    (:applied(id, own), :applied(other_id, others)) if id == other_id and own.size == others.size =>
+      :applied(id, List.filled_by(own.size, at => own[at].completed_by(others[at])))
+    else => self
+  }
+}
+
 pub fn Definition.is_generic(self) -> Bool { not @type_parameters.is_empty() }
 pub fn Definition.members(self) -> [Use] { @uses[..@member_count] }
 pub fn Definition.result(self) -> read Term { @uses[@member_count].term }
@@ -118,38 +139,37 @@ fn take_one_name(edit room: Int) {
   room -= 1
 }
 
-// Returns the term with each parameter replaced, or none if one that it mentions isn't known yet.
-pub fn Term.fill(self, bindings: [Term?]) -> Term? {
+// Returns the term with each parameter replaced by its argument.
+pub fn Term.instance(self, arguments: [Term]) -> Term {
   // Only this can multiply a type's size, so no series of calls can make one run away.
-  claim if succeeds and result is some(filled) { filled.name_count() <= max_type_names }
+  claim if succeeds { result.name_count() <= max_type_names }
 
   var room = max_type_names
-  @fill_within(bindings, edit room)
+  @fill_within(arguments, edit room)
 }
 
 // Takes each name out of `room` before it's built, and fails as soon as there's too little.
-fn Term.fill_within(self, bindings: [Term?], edit room: Int) -> Term? {
-  claim if succeeds and result is some(term) { 0 <= room == old room - term.name_count() }
+fn Term.fill_within(self, bindings: [Term], edit room: Int) -> Term {
+  claim if succeeds { 0 <= room == old room - result.name_count() }
 
   match self {
     :parameter(position) => {
-      bound = try bindings[position]
+      bound = bindings[position]
       bound.take_names(edit room)
       bound
     }
     :applied(definition, arguments) => {
       take_one_name(edit room)
       var filled = List<Term>()
-      for argument in arguments { filled.push(try argument.fill_within(bindings, edit room)) }
+      for argument in arguments { filled.push(argument.fill_within(bindings, edit room)) }
 
       Term.applied(definition, filled)
     }
+    :unknown => {
+      take_one_name(edit room)
+      self
+    }
   }
-}
-
-// Returns the term with each parameter replaced by its argument.
-pub fn Term.instance(self, arguments: [Term]) -> Term {
-  @fill(arguments.map(argument => some(argument))) else panic("every parameter is known")
 }
 
 // Returns a term such as `Pair[A, B]`.
@@ -181,5 +201,6 @@ pub fn Program.show(self, term: Term, type_parameters: [Text]) -> Text {
       arguments.map(argument => @show(argument, type_parameters)),
       ends_in_unit: arguments.last() == BuiltIn.unit.term(),
     )
+    :unknown => "_"
   }
 }

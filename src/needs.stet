@@ -10,6 +10,7 @@ pub spec fn stands_for(all: [Combination], term: Term, bindings: [CombinationId]
       and all[id].definition == definition
       and all[id].arguments.size == terms.size
       and every k in 0..terms.size { stands_for(all, terms[k], bindings, all[id].arguments[k]) }
+    :unknown => false
   }
 }
 
