@@ -15,11 +15,20 @@ pub type Word =
   | absent
   | present(Frozen<List<Word>>)
   | function(FunctionId)
+  | closure(Frozen<Closure>)
+
+// The value of an anonymous function.
+pub data Closure { function: FunctionId, captured: List<Word> }
+
+// Where a variable is: in the frame, or among the words that the running function captured.
+pub data Place { is_captured: Bool, offset: Size, words: Size }
 
 // An offset counts from the start of the frame, and a target is a position in the function.
 pub type Instruction =
   | push(Word)
   | load(offset: Size, words: Size)
+  | load_captured(offset: Size, words: Size)
+  | make_closure(FunctionId)
   | store(offset: Size, words: Size)
   | keep_field(words_before: Size, words: Size, words_after: Size)
   | wrap(words: Size)
@@ -31,18 +40,27 @@ pub type Instruction =
   | call_value(argument_words: Size)  // The function value is just below its arguments.
   | leave
 
-// A frame has the arguments, and then the variables.
+// A frame has the arguments, and then the variables. An anonymous function's first argument is its
+// own closure, so what it captured takes no room on the stack.
 pub data Function {
   argument_words: Size = 0,
   frame_words: Size = 0,
   instructions: List<Instruction> = [],
+  captures: List<Place> = [],  // What its closure copies from the function that makes it.
+}
+
+// Where the variables of one function, named or anonymous, are.
+type Places {
+  offsets: Map<UseId, Size> = Map(),
+  captured_offsets: Map<UseId, Size> = Map(),
+  captured_words: Size = 0,
 }
 
 type Builder {
   program: read Program,
   field_bounds: [List<Size>],  // For each instance.
   links: [InstanceId],
-  offsets: Map<UseId, Size> = Map(),
+  places: Places = Places {},
   function: Function = Function {},
   first_inner: FunctionId,
   inner: List<Function> = [],  // The functions that this instance's code makes for itself.
@@ -116,15 +134,31 @@ fn Builder.emit(edit self, take instruction: Instruction) {
 fn Builder.here(self) -> Size { @function.instructions.size }
 
 fn Builder.reserve(edit self, variable: UseId) {
-  @offsets[variable] = @function.frame_words
+  @places.offsets[variable] = @function.frame_words
   @function.frame_words += @words(variable)
 }
 
-fn Builder.offset(self, variable: UseId) -> Size {
-  @offsets.get(variable) else panic("a variable is declared before it's used")
+// Returns where a variable is read from. One that this function didn't declare is captured.
+fn Builder.place(edit self, variable: UseId) -> Place {
+  words = @words(variable)
+  if @places.offsets.get(variable) is some(offset) {
+    return Place { is_captured: false, offset, words }
+  }
+
+  if @places.captured_offsets.get(variable) is some(offset) {
+    return Place { is_captured: true, offset, words }
+  }
+
+  offset = @places.captured_words
+  @places.captured_offsets[variable] = offset
+  @places.captured_words += words
+  Place { is_captured: true, offset, words }
 }
 
-fn Builder.store(edit self, variable: UseId) { @emit(:store(@offset(variable), @words(variable))) }
+fn Builder.store(edit self, variable: UseId) {
+  offset = @places.offsets.get(variable) else panic("only a function's own variables are assigned")
+  @emit(:store(offset, @words(variable)))
+}
 
 // Leaves room for a jump whose target isn't known yet.
 fn Builder.gap(edit self) -> Size {
@@ -143,9 +177,13 @@ fn Builder.lower(edit self, code: Code) {
     :literal(:int(value)) => @emit(:push(:int(value)))
     :literal(:bool(value)) => @emit(:push(:bool(value)))
     :literal(:text(value)) => @emit(:push(:text(Frozen.of(value))))
-    :load(variable) => @emit(:load(@offset(variable), @words(variable)))
+    :load(variable) => {
+      Place { is_captured, offset, words } = @place(variable)
+      @emit(if is_captured { :load_captured(offset, words) } else { :load(offset, words) })
+    }
     :function(function) => @emit(:push(:function(@links[function])))
     :built_in_function(operator) => @emit(:push(:function(@add_inner(wrapper_of(operator)))))
+    :anonymous(_, parameters, body) => @anonymous(parameters, body)
     :call(function, arguments) => {
       @lower_all(arguments)
       @emit(:call(@links[function]))
@@ -201,6 +239,19 @@ fn Builder.lower(edit self, code: Code) {
       @store(variable)
     }
   }
+}
+
+fn Builder.anonymous(edit self, parameters: [UseId], body: Code) {
+  outer_function = replace(edit @function, Function { frame_words: 1 })
+  outer_places = replace(edit @places, Places {})
+  for parameter in parameters { @reserve(parameter) }
+  @lower_body(body)
+  var function = replace(edit @function, outer_function)
+  places = replace(edit @places, outer_places)
+
+  // The function around this one may have to capture these in turn.
+  for variable, _ in places.captured_offsets { function.captures.push(@place(variable)) }
+  @emit(:make_closure(@add_inner(function)))
 }
 
 fn Builder.branch(edit self, condition: Code, then: Code, otherwise: Code) {

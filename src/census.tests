@@ -126,6 +126,13 @@ fn Walk.type_of(edit self, expression: Expression, scope: Scope) -> Type {
     :literal(:bool(_)) => named("Bool")
     :literal(:text(_)) => named("Text")
     :name(written) => scope.get(written.name.text) else @function(written, scope)
+    :anonymous(parameters, result, body) => {
+      var inner = copy scope
+      types = parameters.map(parameter => @need(resolve(parameter.type_name, scope)))
+      for i, parameter in parameters { inner[parameter.name.text] = types[i] }
+      _ = @type_of(body, inner)
+      @need(function_of(types, resolve_result(result, scope)))
+    }
     :call(function, arguments) => {
       for argument in arguments { _ = @type_of(argument, scope) }
       @function(function, scope).result()

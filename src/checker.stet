@@ -9,9 +9,15 @@ import ./generic {
 import ./problem { Problem }
 import ./scope { Scope }
 import ./signatures
-import ./syntax { Declaration, Expression, Name, Operator, Reference, TypeName }
+import ./syntax { Declaration, Expression, Member, Name, Operator, Reference, TypeName }
 
-type Checker { program: read Program, function: read Definition, uses: List<Use>, scope: Scope }
+type Checker {
+  program: read Program,
+  function: read Definition,
+  uses: List<Use>,
+  scope: Scope,
+  first_own: UseId = 0,  // Earlier variables are from outside the innermost anonymous function.
+}
 
 type Typed { code: Code, term: Term }
 
@@ -95,6 +101,7 @@ fn Checker.infer_form(edit self, expression: Expression, hint: Term) -> Typed {
   match expression.form {
     :literal(literal) => Typed { code: :literal(literal), term: type_of(literal).term() }
     :name(reference) => @name(at, reference, hint)
+    :anonymous(parameters, result, body) => @anonymous(at, parameters, result, body)
     :call(function, arguments) => @call(function, arguments, hint)
     :call_value(function, arguments) => {
       needed = generic.function_of(List.filled(arguments.size, Term.unknown), hint)
@@ -144,6 +151,10 @@ fn Checker.infer_form(edit self, expression: Expression, hint: Term) -> Typed {
     }
     :assign(name, value) => {
       id = @scope.find(name.text) else fail no_variable(at, name.text)
+      if id < @first_own {
+        fail Problem { at, message: "`{name.text}` is captured, so it can't be assigned here" }
+      }
+
       if not @uses[id].is_var { fail Problem { at, message: "`{name.text}` isn't a `var`" } }
       unit(:assign(id, @check(value, @uses[id].term).code))
     }
@@ -234,6 +245,32 @@ fn Checker.name(edit self, at: Size, written: Reference, hint: Term) -> Typed {
 fn Checker.load(self, variable: UseId, written: Reference) -> Typed {
   signatures.check_count(written.name, "type argument", 0, written.arguments.size)
   Typed { code: :load(variable), term: @uses[variable].term }
+}
+
+fn Checker.anonymous(
+  edit self,
+  at: Size,
+  parameters: [Member],
+  result: TypeName?,
+  body: Expression,
+) -> Typed {
+  signatures.check_distinct(parameters.map(parameter => parameter.name))
+  takes = parameters.map(parameter => @resolve(parameter.type_name))
+  gives = signatures.resolve_result(@program, result, @function)
+  term = generic.function_of(takes, gives)
+  function_type = @add_use(at, term)
+
+  outer_size = @scope.size()
+  outer_first = replace(edit @first_own, function_type)
+  var ids = List<UseId>()
+  for position, parameter in parameters {
+    ids.push(@add_variable(parameter.name, takes[position], is_var: false))
+  }
+
+  typed = @check(body, gives)
+  @first_own = outer_first
+  @scope.truncate(outer_size)
+  Typed { code: :anonymous(function_type, ids, take typed.code), term }
 }
 
 fn Checker.call_value(edit self, at: Size, take function: Typed, arguments: [Expression]) -> Typed {

@@ -155,3 +155,27 @@ test "a function has to fit the part of the needed type that's known" {
   expect outcome("let x = apply(1, nothing[Int])")
     == "expected `fn(Int) -> B`, but this is `fn() -> Option[Int]`"
 }
+
+test "an anonymous function has the types that are written, and its own parameters" {
+  expect outcome("let x = fn(n: Int) -> fn() -> T \{ fn() -> T \{ t } }") == "fn(Int) -> fn() -> T"
+  expect outcome("let g = fn(t: Int) \{}; let x = t") == "T"
+  expect outcome("let x = fn() \{ 1 }") == "expected `Unit`, but this is `Int`"
+  expect outcome("let x = fn(a: T, a: T) \{}") == "`a` is already defined"
+  expect outcome("let x = fn() \{ x() }") == "`x` isn't defined"
+}
+
+test "a variable can't be assigned from inside a function that captures it" {
+  body = each(
+    "var a = 1; let g = fn() \{ a = 2 }",
+    "let a = 1; let g = fn() \{ a = 2 }",
+    "let g = fn() \{ var a = 1; let h = fn() \{ if true \{ a = 2 } } }",
+    "var a = 1; let g = fn() \{ let h = fn() \{}; a = 2 }",
+  )
+
+  expect outcome(body) == "`a` is captured, so it can't be assigned here"
+}
+
+test "a function can assign to its own variables, before and after one inside it" {
+  expect outcome("var a = 1; let g = fn() \{ var a = a; a = 2 }; a = 3; let x = a") == "Int"
+  expect outcome("let g = fn(a: Int) \{ a = 2 }") == "`a` isn't a `var`"
+}

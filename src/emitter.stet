@@ -106,6 +106,11 @@ fn Writer.write(edit self, code: Code, lowest: Int = 0) {
     :load(variable) => @text.add(@variable(variable))
     :function(function) => @function(@name(function))
     :built_in_function(operator) => @function(operator.symbol)
+    :anonymous(function_type, parameters, body) => {
+      result = @program.instances[@links[function_type]].links[parameters.size]
+      listed = parameters.map(parameter => @with_type(parameter)).join(", ")
+      @after("fn({listed}){@arrow(result)} ", body)
+    }
     :call(function, arguments) => @call(@name(function), arguments)
     :call_value(_, function, arguments) => {
       // Without parentheses, this would be read as a direct call, which has another size.

@@ -126,3 +126,21 @@ test "a variable doesn't hide the copy or the survivor that's named in place of 
 
       """)
 }
+
+test "an anonymous function is written in place, with concrete types" {
+  expect output("""
+    fn f[T](t: T) -> fn(T) -> fn() \{ fn(print: T) -> fn() \{ fn() \{ print("a"); let u = t } } }
+    fn main() \{ f(main)(main)() }
+    """)
+    .starts_with("""
+      // f[fn()]
+      fn f_fn(t: fn()) -> fn(fn()) -> fn() \{
+        fn(print_2: fn()) -> fn() \{
+          fn() \{
+            print("a")
+            let u: fn() = t
+          }
+        }
+      }
+      """)
+}

@@ -23,7 +23,7 @@ pub data TooManyNames {}
 pub data Use { at: Size, term: Term, name: Text = "", is_var: Bool = false }
 
 // The first `member_count` uses are a record's fields or a function's parameters. A function's next
-// use is its result, and the rest come from its body.
+// use is its result, and the rest come from its body, anonymous functions included.
 pub data Definition {
   at: Size,
   name: Text,
@@ -47,6 +47,7 @@ pub type Code =
   | load(variable: UseId)
   | function(UseId)
   | built_in_function(Operator)
+  | anonymous(function_type: UseId, parameters: List<UseId>, body: Code)
   | call(function: UseId, arguments: List<Code>)
   | call_value(function_type: UseId, function: Code, arguments: List<Code>)
   | construct(record_type: UseId, fields: List<Code>)

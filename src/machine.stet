@@ -1,5 +1,5 @@
 // The small runtime, which runs bytecode.
-import ./bytecode { Function, FunctionId, Word }
+import ./bytecode { Closure, Function, FunctionId, Place, Word }
 import ./concrete
 import ./syntax { Operator }
 
@@ -30,6 +30,15 @@ pub fn run<E>(functions: [Function], print: fn(Str) fails E) {
       :load(offset, words) => {
         stack.check_room(words)
         for i in 0..words { stack.words.push(stack.words[frame.base + offset + i]) }
+      }
+      :load_captured(offset, words) => {
+        stack.check_room(words)
+        closure = as_closure(stack.words[frame.base])
+        stack.words.extend(closure.captured[offset..offset + words])
+      }
+      :make_closure(id) => {
+        captured = stack.capture(frame, functions[id].captures)
+        stack.words.push(:closure(Frozen.of(Closure { function: id, captured })))
       }
       :store(offset, words) => for i in reverse 0..words {
         word = stack.pop()
@@ -86,9 +95,25 @@ fn Stack.check_room(self, words: Size) {
 
 // Returns the function that a value calls, and leaves just what that function takes.
 fn Stack.callee_below(edit self, argument_words: Size) -> FunctionId {
-  :function(id) = @words.remove(@words.size - argument_words - 1)
-    else panic("the checker found this to be a function")
+  at = @words.size - argument_words - 1
+  if @words[at] is :closure(closure) { return closure.function }
+  :function(id) = @words.remove(at) else panic("the checker found this to be a function")
   id
+}
+
+fn Stack.capture(self, frame: Frame, places: [Place]) -> List<Word> {
+  own = @words[frame.base..]
+  var captured = List<Word>()
+  for place in places {
+    end = place.offset + place.words
+    if place.is_captured {
+      captured.extend(as_closure(own[0]).captured[place.offset..end])
+    } else {
+      captured.extend(own[place.offset..end])
+    }
+  }
+
+  captured
 }
 
 // Starts a call, whose arguments are on top of the stack.
@@ -159,4 +184,9 @@ fn as_int(word: Word) -> Int {
 fn as_text(word: Word) -> Str {
   :text(value) = word else panic("the checker found this to be a Text")
   value
+}
+
+fn as_closure(word: Word) -> Frozen<Closure> {
+  :closure(closure) = word else panic("an anonymous function's frame begins with its closure")
+  closure
 }

@@ -79,3 +79,39 @@ test "the function is evaluated before its arguments" {
 test "a call of a value counts toward the stack's limit" {
   expect output("again(999999); say(1); again(1000000); say(2)") == "1 stack_overflow"
 }
+
+test "an anonymous function keeps the values that its variables had when it was made" {
+  expect output("""
+    var i = 0; var all = fn() \{}
+    while i < 3 \{ let tens = i * 10; all = fn() \{ all(); say(tens + i) }; i = i + 1 }
+    all(); all()
+    """)
+    == "0 11 22 0 11 22"
+}
+
+test "values of any size are captured at any depth, and outlive their frames" {
+  expect output("""
+    let u = \{}; let p = Pair(first: 1, second: "a"); let q = Pair(first: 2, second: 3)
+    let f = fn(x: Pair[Int, Int]) -> fn(Int) -> fn() \{
+      say(q.first)
+      fn(y: Int) -> fn() \{
+        var z = y; z = z + 1
+        fn() \{ u; print(p.second); say(x.second); say(z); say(q.second) }
+      }
+    }
+    let g = f(Pair(first: 4, second: 5))
+    let h = g(6); g(8)(); h()
+    """)
+    == "2 a 5 9 3 a 5 7 3"
+}
+
+test "a long chain of closures is built and dropped, and calling it can fill the stack" {
+  expect output("""
+    var f = fn() \{}; var i = 0
+    while i < 500000 \{ f = fn() \{ f() }; i = i + 1 }
+    f(); say(i)
+    while i < 1000000 \{ f = fn() \{ f() }; i = i + 1 }
+    f(); say(i)
+    """)
+    == "500000 stack_overflow"
+}

@@ -103,3 +103,14 @@ test "copies merge whatever is passed to them, but not if they name functions th
   expect merges(source.replace(`"s"`, `"m"`))
     == "name[Seconds]=name[Meters] unit[Seconds]=unit[Meters] use[Seconds]=use[Meters]"
 }
+
+test "an anonymous function is merged only with the code around it" {
+  expect merges("""
+    fn f(a: Int, b: Int) -> fn(Int) -> Int \{ fn(c: Int) -> Int \{ a } }
+    fn g(x: Int, y: Int) -> fn(Int) -> Int \{ fn(z: Int) -> Int \{ x } }
+    fn h(a: Int, b: Int) -> fn(Int) -> Int \{ fn(c: Int) -> Int \{ b } }
+    fn i(a: Int, b: Int) -> fn(Int) -> Int \{ fn(a: Int) -> Int \{ a } }
+    fn main() \{ let n = f(1, 2)(3) + g(1, 2)(3) + h(1, 2)(3) + i(1, 2)(id(3)) }
+    """)
+    == "g=f"
+}

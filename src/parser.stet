@@ -276,6 +276,12 @@ fn Parser.keyword_or_bracket(edit self) -> Form {
     return :repeat(condition, @block())
   }
 
+  if @eat("fn") {
+    parameters = @members("(", ")")
+    result = @result()
+    return :anonymous(parameters, result, @block())
+  }
+
   if not @eat("none") { fail @expected("an expression") }
   if not @eat("[") { return :absent(none) }
   item_type = @type_name()

@@ -75,6 +75,8 @@ test "each kind of declaration is read" {
 test "a mistake is shown where it is" {
   expect refusal("record box \{}") == "t:1:8: expected a capitalized name, but found `box`"
   expect refusal("fn f for fn(Int)() \{}") == "t:1:10: expected a capitalized name, but found `fn`"
+  expect refusal("fn f() \{ fn[T](a: T) \{} }") == "t:1:12: expected `(`, but found `[`"
+  expect refusal("fn f() \{ fn(a) \{} }") == "t:1:14: expected `:`, but found `)`"
   expect refusal("fn f() \{ a b }") == "t:1:12: expected a new line, `;` or `}`, but found `b`"
   expect refusal("fn f() \{ g(a b) }") == "t:1:14: expected `,` or `)`, but found `b`"
   expect refusal("fn f() \{\n") == "t:2:1: expected an expression, but found the end of the file"
@@ -83,7 +85,7 @@ test "a mistake is shown where it is" {
 }
 
 test "deep nesting is refused, and doesn't overflow the stack" {
-  piece = each("(", "\{", "- ", "f(", "if a \{} else ", "A[")
+  piece = each("(", "\{", "- ", "f(", "if a \{} else ", "A[", "fn() \{")
   expect refusal("fn f() \{ {piece.repeat(5000)}").ends_with("more than 1000 levels deep")
 }
 

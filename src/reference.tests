@@ -15,6 +15,8 @@ type Value =
   | option(List<Value>)
   | record(name: Text, fields: List<(Text, Value)>)
   | function(Type)
+  // It keeps every variable and type parameter that was around it.
+  | closure(parameters: List<Text>, body: Expression, Variables, Scope)
 
 type Variables = List<(Text, Value)>
 
@@ -40,7 +42,7 @@ fn type_name(value: Value) -> Text {
     :text(_) => "Text"
     :option(_) => "Option"
     :record(name, _) => name
-    :function(_) => "fn"
+    :function(_) | :closure(_, _, _, _) => "fn"
   }
 }
 
@@ -75,8 +77,14 @@ fn Interpreter.call(edit self, function: Type, arguments: [Value]) -> Value {
 }
 
 fn Interpreter.call_value(edit self, function: Value, arguments: [Value]) -> Value {
-  :function(name) = function else panic("not a function")
-  @call(name, arguments)
+  if function is :function(name) { return @call(name, arguments) }
+  :closure(parameters, body, captured, types) = function else panic("not a function")
+  var variables = copy captured
+  for i, name in parameters { variables.push((name, arguments[i])) }
+  outer = replace(edit @types, types)
+  value = @evaluate(body, edit variables)
+  @types = outer
+  value
 }
 
 fn Interpreter.is_function(self, name: Str) -> Bool {
@@ -109,6 +117,8 @@ fn Interpreter.evaluate(edit self, expression: Expression, edit variables: Varia
     :literal(:bool(value)) => :bool(value)
     :literal(:text(value)) => :text(value)
     :name(written) => @look_up(written, variables)
+    :anonymous(parameters, _, body) =>
+      :closure(parameters.map(parameter => parameter.name.text), body, variables, @types)
     :call(written, arguments) => {
       function = @look_up(written, if @is_function(written.name.text) { [] } else { variables })
       @call_value(function, arguments.map(argument => @evaluate(argument, edit variables)))

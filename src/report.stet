@@ -23,6 +23,7 @@ fn expression_count(code: Code) -> Int {
       expression_count(inner)
     :call(_, parts) | :construct(_, parts) | :operate(_, parts) | :block(parts) =>
       parts.sum(part => expression_count(part))
+    :anonymous(_, parameters, body) => parameters.size + expression_count(body)
     :call_value(_, function, arguments) =>
       expression_count(function) + arguments.sum(argument => expression_count(argument))
     :branch(subject, then, otherwise) | :unwrap(_, subject, then, otherwise) => {

@@ -45,6 +45,21 @@ test "a function's name is one expression, and so is the value that a call calls
     .contains("Size: 12 as written")
 }
 
+// By hand: f is itself, a parameter and a block, and then 1 + 2 + 2 for the anonymous function.
+test "an anonymous function adds to the definition around it, and has no row" {
+  expect report_on("""
+    fn f[T](t: T) -> fn(T, T) -> T \{ fn(a: T, b: T) -> T \{ t } }
+    fn main() \{ let g = f(1) }
+    """)
+    == """
+      Definition  Line  Size  Copies  Merged  Kept  Growth
+      f[T]           1     8       1       0     1       0
+
+      Size: 13 as written, 13 with every copy, 13 after merging.
+
+      """
+}
+
 // A declaration's figures, worked out from the texts of the source and the output.
 type Figures { position: Int, size: Int, copies: Int = 0, kept: Int = 0 }
 
@@ -60,6 +75,7 @@ fn nodes_in(expression: Expression) -> Int {
     :literal(_) | :name(_) | :absent(_) => 0
     :field(x, _) | :present(x) | :declare(_, _, _, x) | :assign(_, x) => nodes_in(x)
     :call(_, xs) | :operate(_, xs) | :block(xs) => xs.sum(x => nodes_in(x))
+    :anonymous(parameters, _, body) => parameters.size + nodes_in(body)
     :call_value(x, xs) => nodes_in(x) + xs.sum(argument => nodes_in(argument))
     :construct(_, _, values) => values.sum(value => nodes_in(value))
     :repeat(x, y) => nodes_in(x) + nodes_in(y)

@@ -52,6 +52,11 @@ fn add_positions(edit positions: Map<Text, Size>, names: [Name]) {
   }
 }
 
+pub fn check_distinct(names: [Name]) {
+  var positions = Map<Text, Size>()
+  add_positions(edit positions, names)
+}
+
 fn add_name(edit program: Program, declaration: Declaration) {
   name = declaration.name
   var positions = Map<Text, Size>()

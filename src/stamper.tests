@@ -151,6 +151,11 @@ test "a function type is needed for a call of a value, even if no variable holds
     .ends_with("main needs fn(Text)")
 }
 
+test "an anonymous function needs what its types and its body do, even if it's never called" {
+  expect outcome("fn main() \{ f[Int]() } fn f[T]() \{ let g = fn(b: Box[T]) \{ id(\{}) } }")
+    == "Box[Int] f[Int] id[Unit] main"
+}
+
 expect outcome("fn main() \{ if let f = none[fn(Int)] \{ let n = weigh(f) } }")
   .contains("`weigh` has no case for `fn(Int)`\n")
 

@@ -41,6 +41,7 @@ pub data Expression { at: Size, form: Form }
 pub type Form =
   | literal(Literal)
   | name(Reference)  // Of a variable or a function.
+  | anonymous(parameters: List<Member>, result: TypeName?, body: Expression)
   | call(function: Reference, arguments: List<Expression>)
   | call_value(function: Expression, arguments: List<Expression>)
   | construct(record: Reference, fields: List<Name>, values: List<Expression>)
