@@ -77,7 +77,8 @@ test "generated programs have functions that merge and functions that don't" {
   var merged = 0, kept = 0
   for seed in 0..20 {
     program = compile(generator.sample(seed).source, roomy)
-    for id in program.ids().filter(id => program.title(id).starts_with("f")) {
+    for id in program.ids()
+        .filter(id => program.definition_of(id).name is "f0" | "f1" | "f2" | "f3") {
       if program.is_in_output(id) { kept += 1 } else { merged += 1 }
     }
   }
@@ -99,6 +100,17 @@ test "generated programs need recursive definitions, and open functions with no 
 
   expect ["f0", "f3", "Chain", "Zig", "show for Zig"].all(name => recursive.has(name))
   expect needed.has("make for Pair") and needed.has("label for Pair")
+}
+
+test "generated programs pass functions, nest them, and need their variables renamed" {
+  var outputs = ""
+  for seed in 0..20 {
+    outputs.add(emitter.emit(compile(generator.sample(seed).source, roomy)))
+  }
+
+  for piece in ["keep_fn", "print_2", "show_Int_2", "(f3_", "}(", "let show: fn(", "-> fn("] {
+    expect outputs.contains(piece)
+  }
 }
 
 test "a copy that was merged away gets no bytecode" {

@@ -3,11 +3,12 @@
 // Whatever the compiler can infer is written between bars, as in `show|[Int]|(1)`, so that each
 // program can be spelled both with it and without it.
 import random { Rng }
-import ./census { Type, named }
+import ./census { Type, function_of, named }
 
 // Meters and Seconds can be merged everywhere, and Grams wherever they aren't shown. Pair and Entry
 // have the same layout and the same field names, but in the other order. Zig[A, B] and Zig[B, A]
-// hold each other, and Zig[T, T] has the layout of Chain[T].
+// hold each other, and Zig[T, T] has the layout of Chain[T]. Thunk[T] and Rule[A, B] hold
+// functions, which have no cases of their own.
 const library = """
   record Meters \{ length: Int }
   record Seconds \{ time: Int }
@@ -17,6 +18,16 @@ const library = """
   record Entry[A, B] \{ right: A, left: B }
   record Chain[T] \{ item: T, rest: Option[Chain[T]] }
   record Zig[A, B] \{ here: A, zag: Option[Zig[B, A]] }
+  record Thunk[T] \{ force: fn() -> T }
+  record Rule[A, B] \{ run: fn(A) -> B }
+
+  fn apply[A, B](a: A, f: fn(A) -> B) -> B \{ |(|f|)|(a) }
+
+  // Its variables hide nothing here, but they may in a copy.
+  fn keep[T](print: T, show_Int: Int) -> T \{
+    print(apply|[Int, Text]|(show_Int, show|[Int]|))
+    print
+  }
 
   open fn show[T](value: T) -> Text
   fn show for Unit(u: Unit) -> Text \{ "unit" }
@@ -40,6 +51,8 @@ const library = """
   fn show for Zig[A, B](z: Zig[A, B]) -> Text \{
     show|[A]|(z.here) ++ ">" ++ show|[Option[Zig[B, A]]]|(z.zag)
   }
+  fn show for Thunk[T](t: Thunk[T]) -> Text \{ show|[T]|(t.force()) }
+  fn show for Rule[A, B](r: Rule[A, B]) -> Text \{ show|[B]|(r.run(make|[A]|())) }
 
   // Only its result chooses the case.
   open fn make[T]() -> T
@@ -56,6 +69,10 @@ const library = """
   fn make for Entry[A, B]() -> Entry[A, B] \{ Entry|[A, B]|(right: make|[A]|(), left: make|[B]|()) }
   fn make for Chain[T]() -> Chain[T] \{ Chain|[T]|(item: make|[T]|(), rest: none|[Chain[T]]|) }
   fn make for Zig[A, B]() -> Zig[A, B] \{ Zig|[A, B]|(here: make|[A]|(), zag: none|[Zig[B, A]]|) }
+  fn make for Thunk[T]() -> Thunk[T] \{ Thunk|[T]|(force: make|[T]|) }
+  fn make for Rule[A, B]() -> Rule[A, B] \{
+    Rule|[A, B]|(run: fn(a: A) -> B \{ print(show|[A]|(a)); make|[B]|() })
+  }
 
   // Only a written type argument chooses the case.
   open fn label[T]() -> Text
@@ -72,6 +89,8 @@ const library = """
   fn label for Entry[A, B]() -> Text \{ label[B]() ++ label[A]() }
   fn label for Chain[T]() -> Text \{ label[T]() ++ "*" }
   fn label for Zig[A, B]() -> Text \{ label[A]() ++ "/" ++ label[B]() }
+  fn label for Thunk[T]() -> Text \{ (label[T])() ++ "!" }
+  fn label for Rule[A, B]() -> Text \{ label[A]() ++ "=" ++ label[B]() }
 
   """
 
@@ -111,7 +130,7 @@ fn Generator.main(edit self) -> Text {
   if @growth is not :records { return "fn main() \{\n{body}\n}\n" }
 
   nest = "Nest[{@any_type().written()}]"
-  inner = @pick("T Int Box[T] Option[T] Pair[T,T] Zig[Int,T] Nest[T]")
+  inner = @pick("T Int Box[T] Option[T] Pair[T,T] Zig[Int,T] Nest[T] fn(T) fn(Int)->T")
   """
     fn main() \{\n{body}\nlet nest: Option[{nest}] = none|[{nest}]|\n}
     record Nest[T] \{ item: T, deeper: Option[Nest[{inner}]] }
@@ -128,6 +147,9 @@ fn inferred(applied: Type) -> Text { "{applied.name}|{applied.written()[applied.
 
 fn show(kind: Type, value: Str) -> Text { "show|[{kind.written()}]|({value})" }
 
+// Returns whether `show`, `make` and `label` can be used with the type.
+fn has_cases(kind: Type) -> Bool { not kind.written().contains("fn(") }
+
 fn option_of(item: Type) -> Type { Type { name: "Option", arguments: [item] } }
 
 fn fields_of(record: Type) -> List<(Text, Type)> {
@@ -140,6 +162,8 @@ fn fields_of(record: Type) -> List<(Text, Type)> {
     ("Entry", [a, b]) => [("right", a), ("left", b)]
     ("Chain", [item]) => [("item", item), ("rest", option_of(record))]
     ("Zig", [a, b]) => [("here", a), ("zag", option_of(Type { name: "Zig", arguments: [b, a] }))]
+    ("Thunk", [item]) => [("force", function_of([], item))]
+    ("Rule", [a, b]) => [("run", function_of([a], b))]
     else => []
   }
 }
@@ -160,10 +184,14 @@ fn Generator.simple_type(edit self, is_closed: Bool = false) -> Type {
 fn Generator.any_type(edit self, is_closed: Bool = false) -> Type {
   first = @simple_type(is_closed)
   match @rng.below(4) {
-    0 => Type { name: @pick("Box Option Chain"), arguments: [first] }
-    1 => Type { name: @pick("Pair Entry Zig"), arguments: [first, @simple_type(is_closed)] }
+    0 => Type { name: @pick("Box Option Chain Thunk"), arguments: [first] }
+    1 => Type { name: @pick("Pair Entry Zig Rule"), arguments: [first, @simple_type(is_closed)] }
     else => first
   }
+}
+
+fn Generator.function_type(edit self, result: Type) -> Type {
+  function_of(List.filled_by(@rng.below(3), _ => @any_type()), result)
 }
 
 // Calls the last function for three types with one layout.
@@ -185,9 +213,13 @@ fn Generator.block(edit self, wanted: Type, depth: Int) -> Text {
   var lines: List<Text> = ["var {name}|: {kind.written()}| = {@expression(kind, depth)}"]
   @variables.push((name, kind))
   if @rng.chance(0.3) {
+    getter = function_of([], kind).written()
+    lines.push("let before|: {getter}| = fn() -> {kind.written()} \{ {name} }")
     lines.push(
       "var i|: Int| = 0; while i < 2 \{ {name} = {@expression(kind, depth - 1)}; i = i + 1 }"
     )
+
+    lines.push("print({show(kind, "|(|before|)|()")})")
   }
 
   if @rng.chance(0.5) { lines.push("print({show(kind, name)})") }
@@ -202,8 +234,8 @@ fn Generator.expression(edit self, wanted: Type, depth: Int) -> Text {
   if depth <= 0 { return @simple_value(wanted, 0) }
 
   other = @any_type()
-  match @rng.below(10) {
-    0 | 1 | 2 if @index > 0 => @call(
+  match @rng.below(13) {
+    0 | 1 | 2 if @index > 0 and has_cases(wanted) => @call(
       @rng.below(@index),
       [wanted, other],
       if @is_in_main() { "1" } else { "fuel" },
@@ -222,7 +254,10 @@ fn Generator.expression(edit self, wanted: Type, depth: Int) -> Text {
       condition = @expression(named("Bool"), depth - 1)
       "if {condition} \{ {@expression(wanted, depth - 1)} } else \{ {@simple_value(wanted, 0)} }"
     }
-    7 => "\{ let made: {wanted.written()} = make|[{wanted.written()}]|(); made }"
+    7 if has_cases(wanted) =>
+      "\{ let made: {wanted.written()} = make|[{wanted.written()}]|(); made }"
+    8 | 9 => @call_of_value(@function_type(wanted), depth - 1)
+    10 => "keep|[{wanted.written()}]|({@expression(wanted, depth - 1)}, {@rng.below(20)})"
     else => @simple_value(wanted, depth - 1)
   }
 }
@@ -230,7 +265,41 @@ fn Generator.expression(edit self, wanted: Type, depth: Int) -> Text {
 fn Generator.call(edit self, callee: Int, types: [Type], fuel: Str, depth: Int) -> Text {
   function = Type { name: "f{callee}", arguments: types }
   spelled = if @rng.chance(0.5) { function.written() } else { inferred(function) }
-  "{spelled}({@expression(types[0], depth)}, {@expression(types[1], depth)}, {fuel})"
+  called: Text = if @rng.chance(0.2) { "({function.written()})" } else { spelled }
+  "{called}({@expression(types[0], depth)}, {@expression(types[1], depth)}, {fuel})"
+}
+
+// Calls a function at once, or from a variable whose name may be a function's in the source or in
+// the output.
+fn Generator.call_of_value(edit self, kind: Type, depth: Int) -> Text {
+  function = @expression(kind, depth + @rng.below(2))
+  arguments = kind.parameters().map(parameter => @expression(parameter, depth)).join(", ")
+  if @rng.chance(0.4) { return "({function})({arguments})" }
+
+  name = @pick(if arguments.is_empty() { "show print f0" } else { "g show_Int make_Int keep_Int" })
+  "\{ let {name}|: {kind.written()}| = {function}; |(|{name}|)|({arguments}) }"
+}
+
+// Names a function of this type if there is one, or else writes one.
+fn Generator.function_value(edit self, kind: Type, depth: Int) -> Text {
+  result = kind.result()
+  if @rng.chance(0.6) {
+    match (kind.parameters(), result.name[..]) {
+      ([only], "Unit") if only.name == "Text" => return "print"
+      ([only], "Text") if only.name == "Int" => return "to_text"
+      ([only], "Text") => return "show[{only.written()}]"
+      ([], "Text") => return "label[{@any_type().written()}]"
+      ([], _) if has_cases(result) => return "make[{result.written()}]"
+      else => {}
+    }
+  }
+
+  outer_size = @variables.size
+  for parameter in kind.parameters() { @variables.push(("p{@variables.size}", parameter)) }
+  listed = @variables[outer_size..].map(((name, each)) => "{name}: {each.written()}").join(", ")
+  body = @expression(result, depth)
+  @variables.truncate(outer_size)
+  "fn({listed}) -> {result.written()} \{ {body} }"
 }
 
 // Returns a type argument for a recursive call. One that's bare or closed can't grow.
@@ -267,9 +336,12 @@ fn Generator.simple_value(edit self, wanted: Type, depth: Int) -> Text {
     "Bool" => @pick("true false")
     "Text" if depth > 0 => {
       shown = @any_type()
-      show(shown, @expression(shown, depth))
+      value = @expression(shown, depth)
+      if @rng.chance(0.7) { return show(shown, value) }
+      "apply|[{shown.written()}, Text]|({value}, show|[{shown.written()}]|)"
     }
     "Text" => @pick(`"" "a" "\"\\\n"`)
+    "fn" => @function_value(wanted, depth)
     "Option" if @rng.chance(0.3) => "none[{wanted.arguments[0].written()}]"
     "Option" => "some({@expression(wanted.arguments[0], depth)})"
     else => {

@@ -4,7 +4,7 @@ import ./emitter
 import ./generator
 import ./parser
 import ./stamper { Limits }
-import ./syntax { Declaration, Expression }
+import ./syntax { Declaration, Expression, Member }
 
 fn report_on(source: Str) -> Text { report(compiler.compile(source), source) }
 
@@ -63,32 +63,64 @@ test "an anonymous function adds to the definition around it, and has no row" {
 // A declaration's figures, worked out from the texts of the source and the output.
 type Figures { position: Int, size: Int, copies: Int = 0, kept: Int = 0 }
 
-fn written_size(declaration: Declaration) -> Int {
+// `functions` has the names that mean a function in a call. A call of any other is of a variable.
+fn written_size(declaration: Declaration, functions: Set<Text>) -> Int {
   match declaration.form {
-    :function(body) | :case_for(_, body) => 1 + declaration.members.size + nodes_in(body)
+    :function(body) | :case_for(_, body) =>
+      1 + nodes_in_function(declaration.members, body, functions)
     :record | :open_function => 1 + declaration.members.size
   }
 }
 
-fn nodes_in(expression: Expression) -> Int {
-  1 + match expression.form {
+fn function_names(declarations: [Declaration]) -> Set<Text> {
+  Set.of(declarations.map(declaration => declaration.name.text) + ["print", "to_text"])
+}
+
+fn nodes_in_function(parameters: [Member], body: Expression, functions: Set<Text>) -> Int {
+  var visible = copy functions
+  for parameter in parameters {
+    if parameter.type_name is :function(_, _, _) { _ = visible.swap_remove(parameter.name.text) }
+  }
+
+  parameters.size + nodes_in([body], visible)
+}
+
+// Counts statements, or any other expressions in a row.
+fn nodes_in(expressions: [Expression], functions: Set<Text>) -> Int {
+  var count = 0
+  for at, expression in expressions {
+    count += 1 + nodes_below(expression, functions)
+    if expression.form is :declare(name, _, some(:function(_, _, _)), _)
+        and functions.has(name.text) {
+      return count + nodes_in(expressions[at + 1..], functions.difference(Set.of([name.text])))
+    }
+  }
+
+  count
+}
+
+fn nodes_below(expression: Expression, functions: Set<Text>) -> Int {
+  match expression.form {
     :literal(_) | :name(_) | :absent(_) => 0
-    :field(x, _) | :present(x) | :declare(_, _, _, x) | :assign(_, x) => nodes_in(x)
-    :call(_, xs) | :operate(_, xs) | :block(xs) => xs.sum(x => nodes_in(x))
-    :anonymous(parameters, _, body) => parameters.size + nodes_in(body)
-    :call_value(x, xs) => nodes_in(x) + xs.sum(argument => nodes_in(argument))
-    :construct(_, _, values) => values.sum(value => nodes_in(value))
-    :repeat(x, y) => nodes_in(x) + nodes_in(y)
-    :branch(x, y, z) | :unwrap(_, x, y, z) => nodes_in(x) + nodes_in(y) + nodes_in(z)
+    :field(x, _) | :present(x) | :declare(_, _, _, x) | :assign(_, x) => nodes_in([x], functions)
+    :call(callee, xs) => nodes_in(xs, functions)
+      + if functions.has(callee.name.text) { 0 } else { 1 }
+    :operate(_, xs) | :block(xs) => nodes_in(xs, functions)
+    :anonymous(parameters, _, body) => nodes_in_function(parameters, body, functions)
+    :call_value(x, xs) => nodes_in([x], functions) + nodes_in(xs, functions)
+    :construct(_, _, values) => nodes_in(values, functions)
+    :repeat(x, y) => nodes_in([x, y], functions)
+    :branch(x, y, z) | :unwrap(_, x, y, z) => nodes_in([x, y, z], functions)
   }
 }
 
 // A copy is kept unless a comment in the output says that another stands for it.
 fn expected_figures(declarations: List<Declaration>, output: Str) -> List<Figures> {
   lines = Set.of(output.lines().map(line => "{line}"))
+  functions = function_names(declarations)
   var figures = List<Figures>()
   for position, declaration in declarations {
-    figures.push(Figures { position, size: written_size(declaration) })
+    figures.push(Figures { position, size: written_size(declaration, functions) })
   }
 
   for needed in census.all_needed(declarations) {
@@ -119,7 +151,9 @@ test "the report has the right rows, order and totals for generated programs" (s
 
   written = figures.sum(row => row.size)
   stamped = figures.sum(row => row.size * row.copies)
-  merged = parser.parse(output).sum(declaration => written_size(declaration))
+  survivors = parser.parse(output)
+  functions = function_names(survivors)
+  merged = survivors.sum(declaration => written_size(declaration, functions))
   expect figures.sum(row => row.size * row.kept) == merged
 
   rows = figures

@@ -197,7 +197,7 @@ fn expect_true_chain(sample: Sample, refusal: Problem, max_names: Int) {
         place = written.find_last_where(declaration => declaration.name.at <= at)
         reached.retain(
           each => user == each.written()
-            and (each.name == "Option"
+            and (each.name is "Option" | "fn"
               or census.template(explicit, each).map(found => found.0) == place)
         )
         reached = one_step_on(explicit, reached, max_names).filter(
