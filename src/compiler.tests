@@ -10,6 +10,7 @@ import ./report
 
 const sorting: Str = embed "../examples/sorting.gen"
 const units: Str = embed "../examples/units.gen"
+const orders: Str = embed "../examples/orders.gen"
 const roomy = Limits { max_names: 1000 }
 
 fn printed_by(program: concrete.Program) -> List<Text> {
@@ -47,12 +48,14 @@ fn expect_rules_to_hold(source: Str, explicit: Str) {
 }
 
 test "the rules hold for the examples" {
-  source = each(sorting, units)
+  source = each(sorting, units, orders)
   expect_rules_to_hold(source, source)
 }
 
 expect printed_by(compile(sorting))
   == ["1 2 3", `"apple" "fig" "pear"`, "7 19 40", "1066 1999 2024", `(1, "z") (2, "a") (2, "b")`]
+
+expect printed_by(compile(orders)) == ["Denver, Lima, Quito", "Quito, Denver, Lima"]
 
 test "the rules hold for generated programs" (seed: u32) {
   sample = generator.sample(seed)
@@ -119,7 +122,7 @@ test "a copy that was merged away gets no bytecode" {
 }
 
 test "damaged source is refused, or compiled to a valid program" (position: u16, byte: u8?) {
-  var bytes = copy sorting.bytes
+  var bytes = copy each(sorting, orders).bytes
   at = Int(position) % bytes.size
   if byte is some(value) { bytes[at] = value } else { _ = bytes.remove(at) }
   source = bytes.utf8_lossy()
