@@ -70,3 +70,35 @@ fn main() { f(none[$(repeated 'Option[' 996)Int$(repeated ']' 996)]) }
 END
 "$PROGRAM" build in.gen -o out.gen --max-names 999 > report
 test "$("$PROGRAM" run out.gen --max-names 999)" = ok
+
+echo 'anonymous functions and calls that nest as deeply as is allowed'
+echo "fn main() { let t = \"ok\"; $(repeated 'fn() { ' 332)print(t)$(repeated ' }()' 332) }" > in.gen
+expect_functions 1
+echo "fn main() { main$(repeated '()' 200000) }" > in.gen
+expect_refusal 'more than 1000 levels deep'
+
+echo 'the largest function type that can be allowed'
+cat > in.gen <<END
+fn f[T](x: T) { (fn(a: T, b: T) { print("ok") })(x, x) }
+fn main() { f(none[$(repeated 'fn() -> ' 496)Int]) }
+END
+"$PROGRAM" build in.gen -o out.gen --max-names 998 > report
+test "$("$PROGRAM" run out.gen --max-names 998)" = ok
+expect_refusal 'over 100 names'
+
+echo 'captured values that would not fit on the stack beside their variables'
+awk 'BEGIN {
+  print "record R0 { a: Text } fn r0() -> R0 { R0(a: \"ok\") }"
+  for (i = 1; i <= 20; i++) {
+    printf "record R%d { a: R%d, b: R%d }\n", i, i - 1, i - 1
+    printf "fn r%d() -> R%d { let r = r%d(); R%d(a: r, b: r) }\n", i, i, i - 1, i
+  }
+  printf "fn main() {"
+  for (i = 0; i < 9; i++) printf " let v%d = r20();", i
+  printf " fn() { var last = v0;"
+  for (i = 1; i < 9; i++) printf " last = v%d;", i
+  printf " print(last"
+  for (i = 0; i <= 20; i++) printf ".a"
+  print ") }() }"
+}' > in.gen
+expect_functions 22

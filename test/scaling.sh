@@ -27,11 +27,19 @@ expect_quick fields "record R { $(many 'f#: Unit, ') }
 expect_quick 'type parameters' "fn f() {} record R[$(many 'T#, ')] { $(many 'f#: T#, ') }"
 expect_quick 'records and cases' "open fn g[T]() $(many 'record R# {} fn g for R#() {} ' 90000)
   fn f() { $(many 'g[R#](); ' 90000) }"
+expect_quick 'anonymous functions' "fn f() { let a = 1; $(many 'let v# = fn() -> Int { a }; ') }"
+expect_quick 'captured variables' "fn f() { $(many 'let v# = {}; ') fn() { $(many 'v#; ') }() }"
+expect_quick 'named functions' "fn id[T](a: T) -> T { a }
+  fn f() { $(many 'let v#: fn(Int) -> Int = id; let p# = print; ' 100000) }"
 
-# Forty functions, each with a long block inside 450 levels of one kind of expression.
+echo "fn g[T]() {} fn main() { $(many 'let g_Int = g[Int]; ') print(\"ok\") }" > in.gen
+timeout 20 "$PROGRAM" build in.gen -o out.gen > report && test "$("$PROGRAM" run out.gen)" = ok ||
+  { echo 'slow or wrong: renamed variables'; status=1; }
+
+# Forty functions, each with a long block inside hundreds of levels of one kind of expression.
 expect_quick_inside() {
   block="{ $(many 'print(t); ' 10000) 1 }"
-  nest="$(many "$1" 450)$block$(many "$2" 450)"
+  nest="$(many "$1" "${3:-450}")$block$(many "$2" "${3:-450}")"
   expect_quick "$1 ... $2" "record R { n: Int } fn id[T](a: T) -> T { a } fn f() {}
     $(for i in $(seq 40); do echo "fn g$i(t: Text) -> Int { $nest }"; done)"
 }
@@ -42,5 +50,7 @@ expect_quick_inside '(1 + ' ')'
 expect_quick_inside '{ let a = ' '; a }'
 expect_quick_inside 'if true { ' ' } else { 0 }'
 expect_quick_inside 'if let a = some(' ') { a } else { 0 }'
+expect_quick_inside 'fn() -> Int { ' ' }()' 300
+expect_quick_inside '(id[Int])(' ')'
 
 exit $status
