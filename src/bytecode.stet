@@ -28,7 +28,7 @@ pub type Instruction =
   | push(Word)
   | load(offset: Size, words: Size)
   | load_captured(offset: Size, words: Size)
-  | make_closure(FunctionId)
+  | make_closure(FunctionId, captures: Frozen<List<Place>>)
   | store(offset: Size, words: Size)
   | keep_field(words_before: Size, words: Size, words_after: Size)
   | wrap(words: Size)
@@ -46,7 +46,6 @@ pub data Function {
   argument_words: Size = 0,
   frame_words: Size = 0,
   instructions: List<Instruction> = [],
-  captures: List<Place> = [],  // What its closure copies from the function that makes it.
 }
 
 // Where the variables of one function, named or anonymous, are.
@@ -246,12 +245,12 @@ fn Builder.anonymous(edit self, parameters: [UseId], body: Code) {
   outer_places = replace(edit @places, Places {})
   for parameter in parameters { @reserve(parameter) }
   @lower_body(body)
-  var function = replace(edit @function, outer_function)
+  function = replace(edit @function, outer_function)
   places = replace(edit @places, outer_places)
 
   // The function around this one may have to capture these in turn.
-  for variable, _ in places.captured_offsets { function.captures.push(@place(variable)) }
-  @emit(:make_closure(@add_inner(function)))
+  captures = places.captured_offsets.map((variable, _) => @place(variable))
+  @emit(:make_closure(@add_inner(function), Frozen.of(captures)))
 }
 
 fn Builder.branch(edit self, condition: Code, then: Code, otherwise: Code) {

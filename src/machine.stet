@@ -27,19 +27,17 @@ pub fn run<E>(functions: [Function], print: fn(Str) fails E) {
     frame.next += 1
     match instruction {
       :push(word) => stack.words.push(word)
+      // Most values are one word, and this is quicker than the loop.
+      :load(offset, 1) => {
+        stack.check_room(1)
+        stack.words.push(stack.words[frame.base + offset])
+      }
       :load(offset, words) => {
         stack.check_room(words)
         for i in 0..words { stack.words.push(stack.words[frame.base + offset + i]) }
       }
-      :load_captured(offset, words) => {
-        stack.check_room(words)
-        closure = as_closure(stack.words[frame.base])
-        stack.words.extend(closure.captured[offset..offset + words])
-      }
-      :make_closure(id) => {
-        captured = stack.capture(frame, functions[id].captures)
-        stack.words.push(:closure(Frozen.of(Closure { function: id, captured })))
-      }
+      :load_captured(offset, words) => stack.load_captured(frame.base, offset, words)
+      :make_closure(id, captures) => stack.make_closure(frame.base, id, captures)
       :store(offset, words) => for i in reverse 0..words {
         word = stack.pop()
         stack.words[frame.base + offset + i] = word
@@ -101,8 +99,14 @@ fn Stack.callee_below(edit self, argument_words: Size) -> FunctionId {
   id
 }
 
-fn Stack.capture(self, frame: Frame, places: [Place]) -> List<Word> {
-  own = @words[frame.base..]
+fn Stack.load_captured(edit self, base: Size, offset: Size, words: Size) {
+  @check_room(words)
+  closure = as_closure(@words[base])
+  @words.extend(closure.captured[offset..offset + words])
+}
+
+fn Stack.make_closure(edit self, base: Size, function: FunctionId, places: [Place]) {
+  own = @words[base..]
   var captured = List<Word>()
   for place in places {
     end = place.offset + place.words
@@ -113,7 +117,7 @@ fn Stack.capture(self, frame: Frame, places: [Place]) -> List<Word> {
     }
   }
 
-  captured
+  @words.push(:closure(Frozen.of(Closure { function, captured })))
 }
 
 // Starts a call, whose arguments are on top of the stack.
@@ -125,15 +129,12 @@ fn Stack.enter(edit self, functions: [Function], id: FunctionId) -> Frame {
   Frame { function: id, base }
 }
 
-fn Stack.operate(edit self, operator: Operator) {
+// Without `inline`, this stays out of the main loop, and arithmetic is slower.
+inline fn Stack.operate(edit self, operator: Operator) {
   last = @pop()
-  result = if operator.operand_count == 1 {
-    unary(operator, last)
-  } else {
-    binary(operator, @pop(), last)
-  }
-
-  @words.push(result)
+  if operator.operand_count == 1 { return @words.push(unary(operator, last)) }
+  top = @words.size - 1
+  @words[top] = binary(operator, @words[top], last)
 }
 
 fn unary(operator: Operator, operand: Word) -> Word {
