@@ -53,9 +53,26 @@ fn Mentions.could_be_hidden_by(self, name: Str, is_function: Bool) -> Bool {
 // A variable that hid nothing in the source may do so in the output, where functions have new names
 // and a type parameter may have become a function type. Returns a new name for each one that could.
 pub fn renamed_variables(variables: [Variable], mentions: Mentions) -> Map<Size, Text> {
+  // Afterwards no variable could hide a function, and only those that could have were renamed.
+  claim every id, variable in variables {
+    result.has(id) == mentions.could_be_hidden_by(variable.name, variable.is_function)
+      and if result.get(id) is some(name) {
+        not mentions.could_be_hidden_by(name, variable.is_function)
+      }
+  }
+
+  // Nor can a new name hide a variable.
+  claim every id, name in result {
+    (every variable in variables { variable.name != name })
+      and every other_id, other in result { other_id == id or other != name }
+  }
+
   var renamed = Map<Size, Text>(), last_numbers = Map<Text, Int>()
   var taken = Set.of(variables.map(variable => "{variable.name}"))
   for id, variable in variables {
+    invariant every each in variables { taken.has(each.name) }
+    invariant every _, given in renamed { taken.has(given) }
+
     if not mentions.could_be_hidden_by(variable.name, variable.is_function) { continue }
 
     var name: Text = variable.name
