@@ -8,6 +8,7 @@ value.
     stet build -o tmp/stamp
 
     tmp/stamp run examples/sorting.gen                    # compile it, and run it
+    tmp/stamp run examples/orders.gen                     # sort one list in two orders
     tmp/stamp build examples/units.gen                    # print the program without generics
     tmp/stamp build examples/units.gen -o tmp/units.gen   # save that, and print the report
     tmp/stamp run tmp/units.gen
@@ -19,13 +20,18 @@ output that can't be written, and 3 if the program stops with a fault.
 
 ## Merging
 Two records are merged if they hold the same kinds of value in the same order and nesting. Two
-functions are merged if they have the same code, use the same layouts, and call functions that are
-merged too. Names don't matter, and recursive copies can merge. In the output, a comment above each
-survivor lists what it stands for. From examples/units.gen:
+functions are merged if they have the same code, use the same layouts, and call or name functions
+that are merged too. Names don't matter, and recursive copies can merge. In the output, a comment
+above each survivor lists what it stands for. From examples/units.gen:
 
     // best[Meters]
     // also best[Seconds]
     fn best_Meters(pair: Pair_Meters_Meters) -> Meters {
+
+Function types stay built in, as Option does. Two have the same layout if their parameters, in
+order, and their results do. So copies of `map` with the same layouts merge, whatever is passed to
+them. An anonymous function is part of the code around it, and is copied and merged only with that.
+The output renames a variable that could hide a function there.
 
 ## The report
     Definition  Line  Size  Copies  Merged  Kept  Growth
@@ -37,10 +43,20 @@ survivor lists what it stands for. From examples/units.gen:
 A definition's size is 1, plus 1 for each field, parameter and expression. Its growth is
 (kept − 1) × size, and the largest comes first. What main doesn't need is left out of every figure.
 
+Naming a function counts as one expression. Calling a value counts one, plus the expression that's
+called and the arguments. An anonymous function has no row. It adds 1, plus its parameters and body,
+to the definition around it.
+
 ## Limits
 `--max-names` (100) limits the names in one combination: `swap[Int, Box[Text]]` has four.
 `--max-copies` (100,000) limits the number of copies. A program that passes either is refused, with
 the chain of needs that led there from main.
+
+A function type counts as one name, plus those in its parameters and result, so `fn(Int)` has three
+with its Unit. Each one that's needed counts as a copy, and needs its parameters and result.
+
+The copies' total size isn't limited, and nor are a running program's texts, Options and captured
+values. Any of those can use up the computer's memory.
 
 ## The language
     record Pair[A, B] { first: A, second: B }
@@ -63,8 +79,8 @@ the chain of needs that led there from main.
       }
     }
 
-- The built-in types are `Int` (64 bits), `Bool`, `Text`, `Unit` and `Option[T]`. An Option is a
-  pointer, so a record can refer to itself through one.
+- The built-in types are `Int` (64 bits), `Bool`, `Text`, `Unit`, `Option[T]` and function types. An
+  Option is a pointer, so a record can refer to itself through one.
 - The names of types are capitalized, and other names aren't. Fields are given in declared order.
 - A block's value is its last expression. A line break or `;` ends a statement, and `{}` is the Unit.
 - From loosest to tightest, the operators are `or`, `and`, `not`, comparisons, `++` (which joins
@@ -73,38 +89,69 @@ the chain of needs that led there from main.
 - Type arguments are inferred from the type that's needed, and then from the arguments, left to
   right. Where that isn't enough, write them, as in `or_else[Int](none, 7)` or `none[Int]`.
 
+### Functions as values
+    fn apply[A, B](value: A, f: fn(A) -> B) -> B { f(value) }
+    fn times(n: Int) -> fn(Int) -> Int { fn(x: Int) -> Int { x * n } }
+
+    fn main() { apply(apply(times(6)(7), to_text), print) }
+
+- **Types.** `fn(A, B) -> R` is allowed wherever a type is, except after `for` in a case. `fn(A)`
+  means `fn(A) -> Unit`, and `->` groups to the right. A function value takes one word, whatever it
+  captures, so a record can refer to itself through one. `==` and `!=` refuse it.
+- **Named functions.** Any function's name is a value, whether it's plain, generic, open or built
+  in. Type arguments are inferred from as much of the needed type as is known, so in
+  `apply(1, show)` the `1` settles which `show` is meant, and that settles the result. Where that
+  isn't enough, write them, as in `show[Int]`. Naming a function needs its copy, even if it's never
+  called, and is a step in a chain.
+- **Anonymous functions.** `fn(x: T) -> R { … }` has its types written, and no type parameters of
+  its own. It can use the type parameters and variables around it, at any depth, and can outlive
+  them. It captures the values that the variables have when it's made, and can't assign to them.
+- **Calls.** Any expression of a function type can be called, with `(` on the same line: `f(x)`,
+  `stream.next()`, `times(6)(7)`. The function is evaluated first, and then the arguments in order.
+  The stack's limits apply, as to any call.
+- **Hiding.** As a value, a name means the variable if there is one. In a call, that variable hides
+  a function of its name only if its type, in the definition as it's written, is a function type. So
+  a variable of type `T` hides nothing in a call, whatever `T` stands for.
+
 ## What's proved, and what's tested
 **Proved,** of every program that's accepted (`keeps_the_rules` in src/compiler.stet):
 - Main is made, and is never merged away. Each copy is of the right definition, or for an open
   function, the right case. Each type and function that it uses is linked to the copy for the right
-  combination, or to the one that this was merged into.
+  combination, or to the one that this was merged into. So are a function type's parameters and
+  result, in order.
 - Nothing is made unless a chain of uses leads to it from main, and no combination is made twice.
 - It's within `--max-names` and `--max-copies`.
 - A record's size is the sum of its fields' sizes, and is at most 2^20 words. After merging, that
-  rests on the check below.
+  rests on the check below. A function value takes one word.
 - That program, unchanged, is what the command hands on to be written, run or reported on.
 - No two definitions are given the same name for the output (src/naming.stet).
 
 These proofs start at the type checker's list of what each definition uses, and end at the linked
-copies. They don't cover parsing and type checking before that, nor the output's text, the bytecode,
-the runtime and the report after it. Nor do they say that a valid program is accepted, or that
-compiling ends.
+copies. That list has the functions that it names, and what its anonymous functions use, but that's
+only tested. The proofs don't cover parsing and type checking, nor the output's text, the bytecode,
+the runtime and the report. Nor do they say that a valid program is accepted, or that compiling
+ends.
 
-Two smaller things are proved too:
+Three smaller things are proved too:
 - Putting type arguments into a type never gives the type checker one of over 1,000 names.
 - `build` only saves to a file after finding that it isn't the source.
+- Given the functions that a definition calls and names, just the variables that could hide one are
+  renamed, and a new name hides neither those nor a variable. Finding those functions, and writing
+  the new names, are only tested.
 
 **Checked on every compilation,** by a check that's proved: a copy is only replaced by one that has
-the same code and size, and whose types and callees are the same after merging. It's proved that two
-copies which pass that check never differ, however far their calls and fields are followed. If the
+the same code and size, and whose types, callees and named functions are the same after merging. It's
+proved that two copies which pass that check never differ, however far those are followed. If the
 check failed, the compiler would stop and write nothing.
 
 **Only tested,** on generated programs. Those have recursive functions and records, growing types,
-and open functions whose case is chosen by an argument, by the result or by a written type.
-- The compiled program prints what a separate interpreter of the generic source prints.
+and open functions whose case is chosen by an argument, by the result or by a written type. They
+also pass, return and store functions, capture variables that change later, and hide functions.
+- The compiled program prints what a separate interpreter of the generic source prints, both under
+  `run` and when it's built.
 - The output is a valid program with no type parameter, and compiling it again merges nothing more.
-- The functions, records and Options that are made are just those that a separate model finds in
-  the source. Inferred types give the same output as written ones.
+- The functions, records, Options and function types that are made are just those that a separate
+  model finds in the source. Inferred types give the same output as written ones.
 - A program that's within the limits is accepted. One whose types are too large is refused, and its
   chain is a true one from main to such a type. Only that last type may be shortened.
 - `run` makes no more code than `build` writes.
