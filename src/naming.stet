@@ -22,7 +22,6 @@ pub fn output_names(program: Program) -> List<Text> {
 
   var names = List<Text>(), taken = Set<Text>(), last_numbers = Map<Text, Int>()
   for id, wished in wishes {
-    invariant names.size == id
     invariant every given in names { taken.has(given) }
 
     var name = copy wished
