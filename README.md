@@ -82,7 +82,8 @@ values. Any of those can use up the computer's memory.
 - The built-in types are `Int` (64 bits), `Bool`, `Text`, `Unit`, `Option[T]` and function types. An
   Option is a pointer, so a record can refer to itself through one.
 - The names of types are capitalized, and other names aren't. Fields are given in declared order.
-- A block's value is its last expression. A line break or `;` ends a statement, and `{}` is the Unit.
+- A block's value is its last expression. A line break or `;` ends a statement, and `{}` is the
+  Unit.
 - From loosest to tightest, the operators are `or`, `and`, `not`, comparisons, `++` (which joins
   texts), `+ -`, `* / %` and negation. `==` and `!=` take Ints, Bools or Texts, and the other
   comparisons take Ints or Texts. The built-in functions are `print(Text)` and `to_text(Int)`.
@@ -140,9 +141,9 @@ Three smaller things are proved too:
   the new names, are only tested.
 
 **Checked on every compilation,** by a check that's proved: a copy is only replaced by one that has
-the same code and size, and whose types, callees and named functions are the same after merging. It's
-proved that two copies which pass that check never differ, however far those are followed. If the
-check failed, the compiler would stop and write nothing.
+the same code and size, and whose types, callees and named functions are the same after merging.
+It's proved that two copies which pass that check never differ, however far those are followed. If
+the check failed, the compiler would stop and write nothing.
 
 **Only tested,** on generated programs. Those have recursive functions and records, growing types,
 and open functions whose case is chosen by an argument, by the result or by a written type. They

@@ -221,7 +221,7 @@ test "assigning to what's captured, growing through a name and comparing are ref
     ),
     ("fn grow[T](x: T) \{ let next = grow[fn() -> T] }\nfn main() \{ grow(1) }\n", "--max-names"),
     (
-      "fn double(n: Int) -> Int \{ n * 2 }\nfn main() \{ if double == double \{ print(\"same\") } }\n",
+      `fn double(n: Int) -> Int { n * 2 } fn main() { if double == double { print("same") } }`,
       "fn(Int)",
     ),
   )
