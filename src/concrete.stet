@@ -42,23 +42,21 @@ pub fn Program.is_in_output(self, id: InstanceId) -> Bool {
 }
 
 // Returns the name as the author would write it.
-pub fn Program.title(self, id: InstanceId, name_count: Int = Int.max_value()) -> Text {
+pub fn Program.title(self, id: InstanceId, name_count: Int? = none) -> Text {
   title(@definitions, @combinations, @instances[id].combination, name_count)
 }
 
-// Shows about `name_count` of a combination's names, and `...` for the rest.
+// Shows all of a combination's names, or else about `name_count` of them and `...` for the rest.
 pub fn title(
   definitions: [Definition],
   combinations: [Combination],
   id: CombinationId,
-  name_count: Int,
+  name_count: Int? = none,
 ) -> Text {
-  if name_count < 1 { return "..." }
+  if name_count is some(count) and count < 1 { return "..." }
   arguments = combinations[id].arguments
-  shown = arguments.map(
-    argument => title(definitions, combinations, argument, (name_count - 1) / arguments.size)
-  )
-
+  share = if arguments.is_empty() { none } else { name_count.map(n => (n - 1) / arguments.size) }
+  shown = arguments.map(argument => title(definitions, combinations, argument, share))
   ends_in_unit =
     arguments.last() is some(last) and combinations[last].definition == Int(BuiltIn.unit)
   definitions[combinations[id].definition].spell(shown, ends_in_unit)

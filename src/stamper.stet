@@ -287,7 +287,7 @@ fn Stamper.case_name(self, target: CombinationId) -> Text {
   all = @combinations.catalog.keys
   definition = @definitions[all[target].definition]
   if definition.form is not :built_in(:function) { return definition.name }
-  concrete.title(@definitions, all, target, Int.max_value())
+  concrete.title(@definitions, all, target)
 }
 
 fn Stamper.place(self, id: InstanceId) -> Size {
@@ -297,10 +297,10 @@ fn Stamper.place(self, id: InstanceId) -> Size {
 fn Stamper.title(self, id: InstanceId) -> Text {
   all = @combinations.catalog.keys
   combination = @instances[id].combination
-  name_count = if @combinations.name_counts[combination] > @limits.max_names {
+  name_count: Int? = if @combinations.name_counts[combination] > @limits.max_names {
     1 + names_shown_per_argument * all[combination].arguments.size
   } else {
-    Int.max_value()
+    none
   }
 
   concrete.title(@definitions, all, combination, name_count)

@@ -95,6 +95,12 @@ test "a chain shows which of many type arguments grows" {
     """
 }
 
+test "a chain shows a combination that's within the limit in full, however deep it is" {
+  deep = "{"Pair[Int, ".repeat(70)}Int{"]".repeat(70)}"
+  expect outcome("fn main() \{ let f = weigh[{deep}] }", Limits { max_names: 143 })
+    .ends_with("main needs weigh[{deep}]")
+}
+
 test "types that double, branch or grow through other functions stop quickly, with a short chain" {
   body = each("f[Pair[T, T]]()", "f[Box[T]](); f[Option[T]]()", "g[Option[T]]()")
   refusal = outcome("fn main() \{ f[Int]() } fn f[T]() \{ {body} } fn g[T]() \{ f[T]() }")
