@@ -5,6 +5,7 @@
 import ./concrete { InstanceId, Program }
 import ./generic { Code, UseId }
 import ./syntax { Operator }
+import ./type_names { TypeNames }
 
 pub type FunctionId = Size  // A position in the list that `lower` returns.
 
@@ -58,6 +59,7 @@ type Places {
 type Builder {
   program: read Program,
   field_bounds: [List<Size>],  // For each instance.
+  type_names: read TypeNames,
   links: [InstanceId],
   places: Places = Places {},
   function: Function = Function {},
@@ -65,11 +67,16 @@ type Builder {
   inner: List<Function> = [],  // The functions that this instance's code makes for itself.
 }
 
-// Returns an entry for each instance, which is empty if that's a type or was merged away. The
+// Returns an entry for each instance, which is empty unless that's a function in the output. The
 // functions that aren't instances come after those.
 pub fn lower(program: Program) -> List<Function> {
   field_bounds = program.ids().map(id => field_bounds_of(program, id))
   var functions = List.filled(program.instances.size, Function {})
+  type_names = TypeNames(program)
+  for id, text in type_names.texts {
+    if type_names.values.has(id) { functions[id].instructions = [:push(:text(text)), :leave] }
+  }
+
   for id, instance in program.instances {
     definition = program.definition_of(id)
     :function(body) = definition.form else continue
@@ -78,6 +85,7 @@ pub fn lower(program: Program) -> List<Function> {
     var builder = Builder {
       program,
       field_bounds,
+      type_names,
       links: instance.links,
       first_inner: functions.size,
     }
@@ -183,6 +191,8 @@ fn Builder.lower(edit self, code: Code) {
     :function(function) => @emit(:push(:function(@links[function])))
     :built_in_function(operator) => @emit(:push(:function(@add_inner(wrapper_of(operator)))))
     :anonymous(_, parameters, body) => @anonymous(parameters, body)
+    :call(function, _) if @type_names.texts.get(@links[function]) is some(text) =>
+      @emit(:push(:text(text)))
     :call(function, arguments) => {
       @lower_all(arguments)
       @emit(:call(@links[function]))

@@ -179,3 +179,21 @@ test "a function can assign to its own variables, before and after one inside it
   expect outcome("var a = 1; let g = fn() \{ var a = a; a = 2 }; a = 3; let x = a") == "Int"
   expect outcome("let g = fn(a: Int) \{ a = 2 }") == "`a` isn't a `var`"
 }
+
+test "type_name takes one type, which has to be written, and no arguments" {
+  expect outcome("let x = type_name[T]()") == "Text"
+  expect outcome("let x = type_name[Pair[T, Int]]") == "fn() -> Text"
+  expect outcome(each("type_name()", "let x = type_name", "let x: fn() -> Text = type_name"))
+    == "can't infer `T`, so write `type_name[...]`"
+  expect outcome("type_name[T](t)") == "`type_name` takes 0 arguments, not 1"
+  expect outcome("type_name[T, T]()") == "`type_name` takes 1 type argument, not 2"
+  expect outcome("type_name[Pair]()") == "`Pair` takes 2 type arguments, not 0"
+}
+
+test "a variable hides type_name as it hides any function" {
+  expect outcome("let type_name = t; let x = type_name") == "T"
+  expect outcome("let type_name = t; let x = type_name[T]()") == "Text"
+  expect outcome("let type_name = double; let x = type_name(1)") == "Int"
+  expect outcome("let type_name = double; let x = type_name[T]()")
+    == "`type_name` takes 0 type arguments, not 1"
+}

@@ -4,11 +4,13 @@ import ./generic { Code, Use, UseId }
 import ./lexer
 import ./naming { Mentions, Variable }
 import ./syntax { Operator, tightest }
+import ./type_names { TypeNames }
 
 // Writes one record or function.
 type Writer {
   program: read Program,
   names: [Text],
+  type_names: read TypeNames,
   uses: [Use],
   links: [InstanceId],
   renamed: Map<UseId, Text> = Map(),
@@ -19,6 +21,7 @@ type Writer {
 
 pub fn emit(program: Program) -> Text {
   names = naming.output_names(program)
+  type_names = TypeNames(program)
   var headings = program.ids().map(id => heading(program, id))
   for id, instance in program.instances {
     if instance.merged_into is some(survivor) {
@@ -26,9 +29,9 @@ pub fn emit(program: Program) -> Text {
     }
   }
 
-  var ids = program.ids().filter(id => program.is_in_output(id))
+  var ids = program.ids().filter(id => program.is_in_output(id) or type_names.values.has(id))
   ids.sort_by(id => program.instances[id].definition)
-  ids.map(id => headings[id] + declaration(program, names, id)).join("\n")
+  ids.map(id => headings[id] + declaration(program, names, type_names, id)).join("\n")
 }
 
 fn heading(program: Program, id: InstanceId) -> Text {
@@ -39,9 +42,14 @@ fn heading(program: Program, id: InstanceId) -> Text {
   if program.is_copy(id) { "// {program.title(id)}\n" } else { "" }
 }
 
-fn declaration(program: Program, names: [Text], id: InstanceId) -> Text {
+fn declaration(program: Program, names: [Text], type_names: TypeNames, id: InstanceId) -> Text {
+  if type_names.texts.get(id) is some(text) {
+    return "fn {names[id]}() -> Text \{\n  {lexer.quote(text)}\n}\n"
+  }
+
   definition = program.definition_of(id)
-  var writer = Writer { program, names, uses: definition.uses, links: program.instances[id].links }
+  links = program.instances[id].links
+  var writer = Writer { program, names, type_names, uses: definition.uses, links }
   :function(body) = definition.form else {
     members = writer.members(definition.member_count)
     return "record {names[id]} {if members.is_empty() { "\{}" } else { "\{ {members} }" }}\n"
@@ -111,6 +119,8 @@ fn Writer.write(edit self, code: Code, lowest: Int = 0) {
       listed = parameters.map(parameter => @with_type(parameter)).join(", ")
       @after("fn({listed}){@arrow(result)} ", body)
     }
+    :call(function, _) if @type_names.texts.get(@links[function]) is some(text) =>
+      @text.add(lexer.quote(text))
     :call(function, arguments) => @call(@name(function), arguments)
     :call_value(_, function, arguments) => {
       // Without parentheses, this would be read as a direct call, which has another size.

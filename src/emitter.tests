@@ -144,3 +144,25 @@ test "an anonymous function is written in place, with concrete types" {
       }
       """)
 }
+
+test "a call of type_name becomes its text, and only a copy that's a value gets a function" {
+  expect output("""
+    record Box[T] \{ item: T }
+    fn main() \{
+      let type_name_Box_Int = type_name[Box[Int]]
+      print(type_name[Bool]() ++ type_name[Box[Int]]() ++ (type_name[Box[Int]])())
+    }
+    """)
+    == """
+      fn main() \{
+        let type_name_Box_Int_2: fn() -> Text = type_name_Box_Int
+        print("Bool" ++ "Box[Int]" ++ (type_name_Box_Int)())
+      }
+
+      // type_name[Box[Int]]
+      fn type_name_Box_Int() -> Text \{
+        "Box[Int]"
+      }
+
+      """
+}

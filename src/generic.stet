@@ -20,7 +20,13 @@ pub const max_type_names = 1000
 pub data TooManyNames {}
 
 // A type or a function that a definition needs. A field, a parameter or a variable has a name too.
-pub data Use { at: Size, term: Term, name: Text = "", is_var: Bool = false }
+pub data Use {
+  at: Size,
+  term: Term,
+  name: Text = "",
+  is_var: Bool = false,
+  is_function_value: Bool = false,  // A function that's named here, and not called.
+}
 
 // The first `member_count` uses are a record's fields or a function's parameters. A function's next
 // use is its result, and the rest come from its body, anonymous functions included.
@@ -39,6 +45,7 @@ pub type Form =
   | record
   | function(body: Code)
   | open_function(cases: Map<DefinitionId, DefinitionId>)  // From a type to its case.
+  | type_name  // The built-in function. Each of its copies gives another text.
 
 // A function's body. It has no names, types or source positions of its own, so `==` says whether
 // two functions have identical code.
@@ -102,6 +109,7 @@ pub fn Term.completed_by(self, other: Term) -> Term {
 }
 
 pub fn Definition.is_generic(self) -> Bool { not @type_parameters.is_empty() }
+pub fn Definition.is_built_in(self) -> Bool { @form is :built_in(_) | :type_name }
 pub fn Definition.members(self) -> [Use] { @uses[..@member_count] }
 pub fn Definition.result(self) -> read Term { @uses[@member_count].term }
 

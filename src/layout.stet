@@ -86,7 +86,7 @@ fn words_in(program: Program, sizes: [Size], id: InstanceId) -> Size {
   }
 
   words = match program.definition_of(id).form {
-    :built_in(:unit) | :function(_) | :open_function(_) => 0
+    :built_in(:unit) | :function(_) | :open_function(_) | :type_name => 0
     :built_in(:bool | :int | :text | :option | :function) => 1
     :record => program.instances[id].links.sum(field => sizes[field])
   }

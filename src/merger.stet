@@ -6,7 +6,12 @@ import ./generic { BuiltIn, Code, Definition }
 import ./refinement { Node }
 
 // All that matters about a definition, apart from what its uses stand for. Names don't.
-type Label = built_in(BuiltIn) | record | function(parameter_count: Size, Code) | open_function
+type Label =
+  | built_in(BuiltIn)
+  | record
+  | function(parameter_count: Size, Code)
+  | open_function
+  | type_name
 
 fn label_of(definition: Definition) -> Label {
   match definition.form {
@@ -14,6 +19,7 @@ fn label_of(definition: Definition) -> Label {
     :record => :record
     :function(body) => :function(definition.member_count, body)
     :open_function(_) => :open_function
+    :type_name => :type_name
   }
 }
 
@@ -21,7 +27,7 @@ spec fn has_same_code(a: Definition, b: Definition) -> Bool {
   match (a.form, b.form) {
     (:built_in(x), :built_in(y)) => x == y
     (:function(x), :function(y)) => x == y and a.member_count == b.member_count
-    (:record, :record) | (:open_function(_), :open_function(_)) => true
+    (:record, :record) | (:open_function(_), :open_function(_)) | (:type_name, :type_name) => true
     else => false
   }
 }
@@ -56,7 +62,12 @@ fn nodes_of(program: Program) -> List<Node> {
 
   labels = number(program.definitions.map(definition => label_of(definition)))
   program.instances.map(instance => Node {
-    label: labels[instance.definition],
+    // Each copy of `type_name` has its own text, so it gets a label that nothing else has.
+    label: if program.definitions[instance.definition].form is :type_name {
+      -1 - instance.combination
+    } else {
+      labels[instance.definition]
+    },
     links: instance.links,
   })
 }
@@ -65,6 +76,7 @@ spec fn are_copies_of_same_code(definitions: [Definition], a: Instance, b: Insta
   a.definition < definitions.size
     and b.definition < definitions.size
     and has_same_code(definitions[a.definition], definitions[b.definition])
+    and if definitions[a.definition].form is :type_name { a.combination == b.combination }
 }
 
 // An instance is only replaced by one that stays, has the same code and size, and links to the same

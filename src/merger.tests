@@ -114,3 +114,14 @@ test "an anonymous function is merged only with the code around it" {
     """)
     == "g=f"
 }
+
+test "copies that use type_name merge only if it's for the same type" {
+  use = each("print(type_name[T]())", "let never_called = type_name[T]")
+  source = """
+    fn inner[T]() \{ {use} }
+    fn outer[T, U]() \{ inner[T]() }
+    fn main() \{ outer[Meters, Int](); outer[Seconds, Int](); outer[Meters, Bool]() }
+    """
+
+  expect merges(source) == "outer[Meters, Bool]=outer[Meters, Int]"
+}

@@ -44,7 +44,7 @@ fn tally(program: Program) -> List<Tally> {
     if program.is_in_output(id) { tallies[instance.definition].kept += 1 }
   }
 
-  tallies.retain(item => item.copies > 0 and item.definition.form is not :built_in(_))
+  tallies.retain(item => item.copies > 0 and not item.definition.is_built_in())
   tallies
 }
 

@@ -60,6 +60,12 @@ test "an anonymous function adds to the definition around it, and has no row" {
       """
 }
 
+// By hand: main is itself and a block, and then 2, 2 and 3 for its statements.
+test "type_name has no row, and calling or naming it is one expression" {
+  expect report_on(`fn main() { print(type_name[Int]()); let f = type_name[Bool]; print(f()) }`)
+    == "No generic definition is used.\nSize: 9 as written, 9 with every copy, 9 after merging.\n"
+}
+
 // A declaration's figures, worked out from the texts of the source and the output.
 type Figures { position: Int, size: Int, copies: Int = 0, kept: Int = 0 }
 

@@ -14,6 +14,7 @@ pub fn declare(declarations: [Declaration]) -> Program {
 
   // Every name is known before any is looked up, so the order of declarations doesn't matter.
   for declaration in declarations { add_name(edit program, declaration) }
+  add_type_name(edit program)
 
   for position, declaration in declarations {
     id = id_of_declaration(position)
@@ -39,6 +40,23 @@ fn built_in_definition(built_in: BuiltIn) -> Definition {
     uses: [],
     form: :built_in(built_in),
   }
+}
+
+// This is `fn type_name[T]() -> Text`, unless the program has its own function of that name.
+fn add_type_name(edit program: Program) {
+  name = "type_name"
+  if program.ids.has(name) { return }
+
+  program.ids[name] = program.definitions.size
+  program.definitions.push(Definition {
+    at: 0,
+    name,
+    type_parameters: ["T"],
+    member_count: 0,
+    positions: Map(),
+    uses: [Use { at: 0, term: BuiltIn.text.term() }],
+    form: :type_name,
+  })
 }
 
 fn already_defined(name: Name) -> Problem {

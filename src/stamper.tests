@@ -162,6 +162,16 @@ test "an anonymous function needs what its types and its body do, even if it's n
     == "Box[Int] f[Int] id[Unit] main"
 }
 
+test "a copy of type_name counts toward both limits, and doesn't need its type" {
+  code = "fn main() \{ print(type_name[Box[Int]]()); print(type_name[Box[Int]]()) }"
+  expect outcome(code, Limits { max_names: 3, max_copies: 1 }) == "main type_name[Box[Int]]"
+  expect outcome(code, Limits { max_copies: 0 }).contains("over 0 copies")
+  expect outcome(code, Limits { max_names: 2 }) == """
+    t:1:19: types keep growing: one combination has over 2 names (--max-names)
+      t:1:19: main needs type_name[Box[Int]]
+    """
+}
+
 expect outcome("fn main() \{ if let f = none[fn(Int)] \{ let n = weigh(f) } }")
   .contains("`weigh` has no case for `fn(Int)`\n")
 
