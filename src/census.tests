@@ -71,6 +71,11 @@ pub fn template(declarations: [Declaration], wanted: Type) -> (Int, Scope)? {
   none
 }
 
+// Returns whether this is the built-in `type_name`, and not a program's own.
+pub fn is_type_name(declarations: [Declaration], function: Type) -> Bool {
+  function.name == "type_name" and declarations.all(each => each.name.text != "type_name")
+}
+
 // Returns main, and all that it leads to. It stops early once it has found one with too many names.
 pub fn all_needed(declarations: List<Declaration>, max_names: Int = Int.max_value()) -> List<Type> {
   var found = Map<Text, Type>(), pending: List<Type> = [named("main")]
@@ -85,6 +90,7 @@ pub fn all_needed(declarations: List<Declaration>, max_names: Int = Int.max_valu
 type Walk { declarations: read List<Declaration>, needed: List<Type> = [] }
 
 pub fn needed_by(declarations: List<Declaration>, user: Type) -> List<Type> {
+  if is_type_name(declarations, user) { return [named("Text")] }
   (position, bindings) = template(declarations, user) else return user.arguments
   declaration = declarations[position]
   var walk = Walk { declarations }, scope = copy bindings
@@ -113,6 +119,7 @@ fn Walk.function(edit self, written: Reference, scope: Scope) -> Type {
   if written.name.text == "print" { return function_of([named("Text")], named("Unit")) }
   if written.name.text == "to_text" { return function_of([named("Int")], named("Text")) }
   function = @need(Type { name: written.name.text, arguments: type_arguments(written, scope) })
+  if is_type_name(@declarations, function) { return function_of([], named("Text")) }
   (position, bindings) = template(@declarations, function) else panic("no {function.written()}")
   declaration = @declarations[position]
   parameters = declaration.members.map(member => resolve(member.type_name, bindings))

@@ -1,10 +1,12 @@
 // Holds whole programs to the rules in NOTES.md.
 import graph { Graph }
+import random { Rng }
 import ./bytecode
-import ./census
+import ./census { Type }
 import ./emitter
 import ./generator
 import ./machine
+import ./problem { Problem }
 import ./reference
 import ./report
 
@@ -42,8 +44,10 @@ fn expect_rules_to_hold(source: Str, explicit: Str) {
   // What's run at once is no larger than what's written.
   expect instruction_count(program) == instruction_count(recompiled)
 
-  // The report's last figure is the size of the output.
-  size = report.report(program, source).words().list().reversed()[2]
+  // The report's last figure is the size of the output, apart from the code of `type_name` itself.
+  // Each function for that is itself, a block and a text.
+  figure = report.report(program, source).words().list().reversed()[2].to_int() else panic("a size")
+  size = figure + 3 * output.count("// type_name[")
   expect report.report(recompiled, output).contains("Size: {size} as written")
 }
 
@@ -114,6 +118,52 @@ test "generated programs pass functions, nest them, and need their variables ren
   for piece in ["keep_fn", "print_2", "show_Int_2", "(f3_", "}(", "let show: fn(", "-> fn("] {
     expect outputs.contains(piece)
   }
+}
+
+test "generated programs call type_name and name it, for records that are merged too" {
+  var outputs = ""
+  for seed in 0..20 {
+    outputs.add(emitter.emit(compile(generator.sample(seed).source, roomy)))
+  }
+
+  for piece in [`print("Meters")`, `print("Seconds")`, `print("fn(`, "\nfn type_name_"] {
+    expect outputs.contains(piece)
+  }
+}
+
+// Returns a type with exactly this many names. Most are in one argument, so that it's deep.
+fn deep_type(edit rng: Rng, name_count: Int) -> Type {
+  leaves = ["Unit", "Int", "Text", "Meters"]
+  if name_count == 1 { return census.named(leaves[rng.below(leaves.size)]) }
+
+  other_count = rng.below(min(3, name_count - 1))
+  var arguments = List.filled_by(other_count, _ => deep_type(edit rng, 1))
+  inner = deep_type(edit rng, name_count - 1 - other_count)
+  arguments.insert(rng.below(other_count + 1), inner)
+  name = if rng.chance(0.5) { "fn" } else { ["Option", "Pair", "Triple"][other_count] }
+  Type { name, arguments }
+}
+
+type NameCount = Int where 1 <= it <= 998  // With `type_name`, that's the most that can be allowed.
+
+test "type_name gives the whole name of any type, as a message spells it" (
+  seed: u32,
+  name_count: NameCount,
+) {
+  var rng = random.new(seed)
+  name = deep_type(edit rng, name_count).written()
+  records = "record Meters \{} record Pair[A, B] \{} record Triple[A, B, C] \{}"
+  source = """
+    {records}
+    fn log[T]() \{ print(type_name[T]()); print((type_name[T])()) }
+    fn main() \{ log[{name.replace(" ", "")}]() }
+    """
+
+  program = compile(source, Limits { max_names: name_count + 1 })
+  expect printed_by(program) == [name, name]
+  expect printed_by(compile(emitter.emit(program))) == [name, name]
+  expect compile("{records} fn f() -> {name} \{ true }") fails Problem { message, .. }
+    and message == "expected `{name}`, but this is `Bool`"
 }
 
 test "a copy that was merged away gets no bytecode" {

@@ -194,6 +194,17 @@ fn Generator.function_type(edit self, result: Type) -> Type {
   function_of(List.filled_by(@rng.below(3), _ => @any_type()), result)
 }
 
+// A simple type is often T, which tells apart copies that would otherwise merge.
+fn Generator.type_name(edit self) -> Text {
+  kind = match @rng.below(4) {
+    0 => @function_type(@any_type())
+    1 => @any_type()
+    else => @simple_type()
+  }
+
+  "type_name[{kind.written()}]"
+}
+
 // Calls the last function for three types with one layout.
 fn Generator.look_alike_calls(edit self) -> Text {
   other = @any_type()
@@ -224,6 +235,7 @@ fn Generator.block(edit self, wanted: Type, depth: Int) -> Text {
 
   if @rng.chance(0.5) { lines.push("print({show(kind, name)})") }
   if @rng.chance(0.2) { lines.push("print(label[{@any_type().written()}]())") }
+  if @rng.chance(0.15) { lines.push("print({@type_name()}())") }
   if not @is_in_main() and @rng.chance(0.4) { lines.push(@recursion()) }
   lines.push(@expression(wanted, depth))
   _ = @variables.pop()
@@ -276,7 +288,13 @@ fn Generator.call_of_value(edit self, kind: Type, depth: Int) -> Text {
   arguments = kind.parameters().map(parameter => @expression(parameter, depth)).join(", ")
   if @rng.chance(0.4) { return "({function})({arguments})" }
 
-  name = @pick(if arguments.is_empty() { "show print f0" } else { "g show_Int make_Int keep_Int" })
+  name = @pick(
+    if arguments.is_empty() {
+      "show print f0 type_name type_name_Int"
+    } else {
+      "g show_Int make_Int keep_Int"
+    }
+  )
   "\{ let {name}|: {kind.written()}| = {function}; |(|{name}|)|({arguments}) }"
 }
 
@@ -288,6 +306,7 @@ fn Generator.function_value(edit self, kind: Type, depth: Int) -> Text {
       ([only], "Unit") if only.name == "Text" => return "print"
       ([only], "Text") if only.name == "Int" => return "to_text"
       ([only], "Text") => return "show[{only.written()}]"
+      ([], "Text") if @rng.chance(0.5) => return @type_name()
       ([], "Text") => return "label[{@any_type().written()}]"
       ([], _) if has_cases(result) => return "make[{result.written()}]"
       else => {}

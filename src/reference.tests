@@ -57,6 +57,7 @@ fn Interpreter.call(edit self, function: Type, arguments: [Value]) -> Value {
   }
 
   declarations = @declarations
+  if census.is_type_name(declarations, function) { return :text(function.arguments[0].written()) }
   for declaration in declarations {
     if declaration.name.text != function.name { continue }
     body = match declaration.form {
@@ -88,7 +89,8 @@ fn Interpreter.call_value(edit self, function: Value, arguments: [Value]) -> Val
 }
 
 fn Interpreter.is_function(self, name: Str) -> Bool {
-  name is "print" | "to_text" or @declarations.any(declaration => declaration.name.text == name)
+  name is "print" | "to_text" | "type_name"
+    or @declarations.any(declaration => declaration.name.text == name)
 }
 
 fn Interpreter.look_up(self, written: Reference, variables: [(Text, Value)]) -> Value {

@@ -79,7 +79,7 @@ fn written_size(declaration: Declaration, functions: Set<Text>) -> Int {
 }
 
 fn function_names(declarations: [Declaration]) -> Set<Text> {
-  Set.of(declarations.map(declaration => declaration.name.text) + ["print", "to_text"])
+  Set.of(declarations.map(declaration => declaration.name.text) + ["print", "to_text", "type_name"])
 }
 
 fn nodes_in_function(parameters: [Member], body: Expression, functions: Set<Text>) -> Int {
@@ -159,7 +159,9 @@ test "the report has the right rows, order and totals for generated programs" (s
   stamped = figures.sum(row => row.size * row.copies)
   survivors = parser.parse(output)
   functions = function_names(survivors)
-  merged = survivors.sum(declaration => written_size(declaration, functions))
+  merged = survivors
+    .filter(declaration => not declaration.name.text.starts_with("type_name_"))  // It's built in.
+    .sum(declaration => written_size(declaration, functions))
   expect figures.sum(row => row.size * row.kept) == merged
 
   rows = figures
