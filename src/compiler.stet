@@ -47,7 +47,18 @@ spec fn keeps_the_rules(
     and stamper.is_within(limits, program.combinations, stamper.combinations_made(program))
     and layout.is_measured(program)
     and merger.only_equals_are_merged(program)
+    and keeps_each_type_name(program)
     and every instance in program.instances { has_right_links(program, instance) }
+}
+
+// No copy of `type_name` is merged away, so no use of it is ever linked to another type's.
+spec fn keeps_each_type_name(program: concrete.Program) -> Bool {
+  every instance in program.instances {
+    if program.definitions.get(instance.definition) is some(definition)
+        and definition.form is :type_name {
+      instance.merged_into is none
+    }
+  }
 }
 
 // The instance copies the right definition. Each use leads to the instance of the right
