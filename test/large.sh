@@ -102,3 +102,27 @@ awk 'BEGIN {
   print ") }() }"
 }' > in.gen
 expect_functions 22
+
+echo 'the name of the largest type that can be allowed'
+name="$(repeated 'Pair[Int, ' 498)Option[Int]$(repeated ']' 498)"
+echo "record Pair[A, B] {} fn main() { print(type_name[$name]()) }" > in.gen
+test "$("$PROGRAM" run in.gen --max-names 999)" = "$name"
+"$PROGRAM" build in.gen -o out.gen --max-names 999 > report
+test "$("$PROGRAM" run out.gen)" = "$name"
+expect_refusal 'over 100 names'
+
+echo 'type_name as a value, as deep as is allowed'
+cat > in.gen <<END
+fn id[T](a: T) -> T { a }
+fn main() { let f = $(repeated 'id(' 997)type_name[Int]$(repeated ')' 997); print("ok") }
+END
+expect_functions 3
+
+echo 'as many copies of type_name as are allowed'
+awk 'BEGIN {
+  for (i = 1; i < 100000; i++) printf "record R%d {}\n", i
+  printf "fn main() {"
+  for (i = 1; i < 100000; i++) printf " let f = type_name[R%d];", i
+  print " print(\"ok\") }"
+}' > in.gen
+expect_functions 100000  # The last copy is their type, fn() -> Text.

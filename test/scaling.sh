@@ -31,6 +31,8 @@ expect_quick 'anonymous functions' "fn f() { let a = 1; $(many 'let v# = fn() ->
 expect_quick 'captured variables' "fn f() { $(many 'let v# = {}; ') fn() { $(many 'v#; ') }() }"
 expect_quick 'named functions' "fn id[T](a: T) -> T { a }
   fn f() { $(many 'let v#: fn(Int) -> Int = id; let p# = print; ' 100000) }"
+expect_quick 'calls of type_name' "fn g[T]() { $(many 'let v# = type_name[T](); ') }
+  fn f() { g[$(many 'Option[' 98)Int$(many ']' 98)]() }"
 
 echo "fn g[T]() {} fn main() { $(many 'let g_Int = g[Int]; ') print(\"ok\") }" > in.gen
 timeout 20 "$PROGRAM" build in.gen -o out.gen > report && test "$("$PROGRAM" run out.gen)" = ok ||
