@@ -45,7 +45,7 @@ A definition's size is 1, plus 1 for each field, parameter and expression. Its g
 
 Naming a function counts as one expression. Calling a value counts one, plus the expression that's
 called and the arguments. An anonymous function has no row. It adds 1, plus its parameters and body,
-to the definition around it.
+to the definition around it. A built-in function has no row either, and its own code isn't counted.
 
 ## Limits
 `--max-names` (100) limits the names in one combination: `swap[Int, Box[Text]]` has four.
@@ -86,7 +86,8 @@ values. Any of those can use up the computer's memory.
   Unit.
 - From loosest to tightest, the operators are `or`, `and`, `not`, comparisons, `++` (which joins
   texts), `+ -`, `* / %` and negation. `==` and `!=` take Ints, Bools or Texts, and the other
-  comparisons take Ints or Texts. The built-in functions are `print(Text)` and `to_text(Int)`.
+  comparisons take Ints or Texts. The built-in functions are `print(Text)`, `to_text(Int)` and
+  `type_name[T]()`.
 - Type arguments are inferred from the type that's needed, and then from the arguments, left to
   right. Where that isn't enough, write them, as in `or_else[Int](none, 7)` or `none[Int]`.
 
@@ -114,6 +115,25 @@ values. Any of those can use up the computer's memory.
   a function of its name only if its type, in the definition as it's written, is a function type. So
   a variable of type `T` hides nothing in a call, whatever `T` stands for.
 
+### The name of a type
+    record Box[T] { item: T }
+    fn log[T](x: T) { print(type_name[Box[T]]()) }
+
+    fn main() { log(1) }   // prints Box[Int]
+
+- `type_name[T]()` gives the name of any type as a Text, with each type parameter replaced by what
+  it stands for. The type has to be written, since there's nothing to infer it from.
+- The name is spelled as messages spell it, and is never shortened: `Unit`,
+  `Pair[Int, Option[Text]]`, `fn(Int, Text) -> Bool`, and `fn(Text)` without its `-> Unit`.
+- It's the name in the source, whatever was merged. So `log[Meters]` and `log[Seconds]` stay apart,
+  even if the two records merge.
+- `type_name[Int]` is a value of type `fn() -> Text`, and a variable hides it as it hides any
+  function. If a program defines its own `type_name`, the name means that one everywhere.
+- For the limits, `type_name[Int]` has two names and is one copy. In the report, calling or naming
+  it is one expression.
+- The output has the text in place of each call. If it's used as a value, the output has a function
+  such as `type_name_Int` that returns the text.
+
 ## What's proved, and what's tested
 **Proved,** of every program that's accepted (`keeps_the_rules` in src/compiler.stet):
 - Main is made, and is never merged away. Each copy is of the right definition, or for an open
@@ -124,6 +144,8 @@ values. Any of those can use up the computer's memory.
 - It's within `--max-names` and `--max-copies`.
 - A record's size is the sum of its fields' sizes, and is at most 2^20 words. After merging, that
   rests on the check below. A function value takes one word.
+- Each use of `type_name` is linked to the copy for its own type, since none of those is merged
+  away. That rests on the check below too. The text that a copy gives is only tested.
 - That program, unchanged, is what the command hands on to be written, run or reported on.
 - No two definitions are given the same name for the output (src/naming.stet).
 
@@ -147,7 +169,8 @@ the check failed, the compiler would stop and write nothing.
 
 **Only tested,** on generated programs. Those have recursive functions and records, growing types,
 and open functions whose case is chosen by an argument, by the result or by a written type. They
-also pass, return and store functions, capture variables that change later, and hide functions.
+also pass, return and store functions, capture variables that change later, hide functions, and call
+and name `type_name`.
 - The compiled program prints what a separate interpreter of the generic source prints, both under
   `run` and when it's built.
 - The output is a valid program with no type parameter, and compiling it again merges nothing more.
@@ -155,9 +178,10 @@ also pass, return and store functions, capture variables that change later, and 
   model finds in the source. Inferred types give the same output as written ones.
 - A program that's within the limits is accepted. One whose types are too large is refused, and its
   chain is a true one from main to such a type. Only that last type may be shortened.
+- `type_name` gives the whole name, as a type error spells it, for types of up to 998 names.
 - `run` makes no more code than `build` writes.
 - The report's rows, their order and its three totals.
 
 **Only tested on fixed examples:** the parser (which the interpreter and the model share), the other
-refusals and their chains, run-time faults, the spelling of names, the command's files and exit
-codes, and the time that large sources take.
+refusals and their chains, run-time faults, the spelling of the output's names, a program's own
+`type_name`, the command's files and exit codes, and the time that large sources take.
