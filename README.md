@@ -136,36 +136,37 @@ values. Any of those can use up the computer's memory.
 
 ## What's proved, and what's tested
 **Proved,** of every program that's accepted (`keeps_the_rules` in src/compiler.stet):
-- Main is made, and is never merged away. Each copy is of the right definition, or for an open
-  function, the right case. Each type and function that it uses is linked to the copy for the right
-  combination, or to the one that this was merged into. So are a function type's parameters and
-  result, in order.
+- Main is made, and is never merged away.
+- Each copy is of the right definition, or for an open function, the right case.
+- Wherever a copy uses a type or a function, it gets the copy for the right type arguments, or the
+  one that this was merged into. So do a function type's parameters and result, in order.
 - Nothing is made unless a chain of uses leads to it from main, and no combination is made twice.
 - It's within `--max-names` and `--max-copies`.
 - A record's size is the sum of its fields' sizes, and is at most 2^20 words. After merging, that
-  rests on the check below. A function value takes one word.
-- Each use of `type_name` is linked to the copy for its own type, since none of those is merged
-  away. That rests on the check below too. The text that a copy gives is only tested.
+  rests on the merge check below. A function value takes one word.
+- Each use of `type_name` gets the copy for its own type, since none of those is merged away. That
+  rests on the merge check too. The text that a copy gives is only tested.
 - That program, unchanged, is what the command hands on to be written, run or reported on.
 - No two definitions are given the same name for the output (src/naming.stet).
 
-These proofs start at the type checker's list of what each definition uses, and end at the linked
-copies. That list has the functions that it names, and what its anonymous functions use, but that's
-only tested. The proofs don't cover parsing and type checking, nor the output's text, the bytecode,
-the runtime and the report. Nor do they say that a valid program is accepted, or that compiling
-ends.
+These proofs cover making, measuring and merging the copies. They take on trust what the type
+checker found: each definition's code, the types and functions that it uses, and each open
+function's cases. They don't cover parsing, type checking, the output's text, the bytecode, the
+runtime or the report, so it isn't proved that the compiled program does what its source says. Nor
+is it proved that a valid program is accepted, that all identical copies are merged, or that
+compiling ends.
 
 Three smaller things are proved too:
 - Putting type arguments into a type never gives the type checker one of over 1,000 names.
 - `build` only saves to a file after finding that it isn't the source.
-- Given the functions that a definition calls and names, just the variables that could hide one are
-  renamed, and a new name hides neither those nor a variable. Finding those functions, and writing
-  the new names, are only tested.
+- A variable that's found to hide a function in the output gets a new name, which no other variable
+  in its definition has. Finding which names could hide a function, and writing the new names, are
+  only tested.
 
-**Checked on every compilation,** by a check that's proved: a copy is only replaced by one that has
-the same code and size, and whose types, callees and named functions are the same after merging.
-It's proved that two copies which pass that check never differ, however far those are followed. If
-the check failed, the compiler would stop and write nothing.
+**The merge check** is proved, and runs on every compilation. It lets a copy be replaced only by one
+that has the same code and size, and that uses the same types and functions after merging. It's
+proved that two such copies never differ, however far their calls and fields are followed. If the
+check failed, the compiler would stop and write nothing.
 
 **Only tested,** on generated programs. Those have recursive functions and records, growing types,
 and open functions whose case is chosen by an argument, by the result or by a written type. They
@@ -173,7 +174,9 @@ also pass, return and store functions, capture variables that change later, hide
 and name `type_name`.
 - The compiled program prints what a separate interpreter of the generic source prints, both under
   `run` and when it's built.
-- The output is a valid program with no type parameter, and compiling it again merges nothing more.
+- The output is a valid program with no type parameter.
+- Compiling the output again merges nothing more. The exception is code that differed only in having
+  `type_name[Int]()` in place of `"Int"`, since the output has the text for both.
 - The functions, records, Options and function types that are made are just those that a separate
   model finds in the source. Inferred types give the same output as written ones.
 - A program that's within the limits is accepted. One whose types are too large is refused, and its
