@@ -47,3 +47,51 @@ README.md or NOTES.md names each of these, so they aren't counted as bugs.
 - `type_name` on function types and Unit, at the limits, and as a program's own plain or open function.
 - Files: the source as the output by a link, a hard link or `/dev/stdin`, a full disk, `build` piped
   into `run`, and a source that's empty, cut short, doubled, in CR LF or not UTF-8.
+
+## 2027-01-07, a second review of the same code
+
+### Bug: a case that's written for `Length[Meters]` is used for `Length[Feet]`, with no warning
+
+    record Meters {}
+    record Feet {}
+    record Length[U] { n: Int }
+    open fn show[T](x: T) -> Text
+    fn show for Length[Meters](x: Length[Meters]) -> Text { to_text(x.n) ++ " m" }
+    fn main() { print(show(Length[Feet](n: 10))) }
+
+- **The right answer:** a refusal, with exit code 1. README.md says that an open function has "a
+  case for each type that it's used with", and NOTES.md that a missing case is refused if main needs
+  it. There's none for `Length[Feet]`. If a case can't be for just one type argument, then line 5
+  should be refused. Neither file says that `Meters` there stops meaning the record.
+- **What it did:** it printed `10 m`, with exit code 0, both under `run` and when built. The report
+  has a row for `show for Length[Meters]`, a type that main never uses.
+- **Built-in types go the same way.** A case `fn kind for Option[Int](x: Option[Int]) -> Text` that
+  gives `"maybe a number"` also gives it for `kind(some("a"))`. If such a case calls `to_text` on the
+  item, it's refused with ``expected `Int`, but this is `Int` ``.
+
+Adding a case for `Length[Feet]` is refused, as ``already defined``, so the wrong answer comes just
+when a case was forgotten, or was written for one type only.
+
+### For the owner to decide
+These aren't counted as bugs, since a small runtime or a simple count could fairly work this way.
+- **Building a long text a piece at a time takes minutes.** A loop of `s = s ++ "0123456789"` took
+  2.6 s for 100,000 rounds, 57 s for 300,000, and 131 s for 400,000, which is a text of 4 MB.
+- **Reading one field takes time in step with the whole record's size.** A million reads of one Int
+  took 0.1 s from a record of 16 words, and 6 s from nested ones of 4,096. At 65,536 words, a tenth
+  as many reads took 14 s.
+- **The report counts an `else` that isn't there.** `fn f[T]() { if true { print("a") } }` has the
+  size 8, the same as with `else {}`. By README.md's rule I count 7. The output has no `else` either.
+
+### What I tried, and found right
+- Against answers worked out separately: how many functions survive in 1,500 random recursive call
+  graphs, and what they print; 200 reports of up to 300 rows with many ties; and 60 programs that
+  capture up to 2,000 values of mixed sizes through nested anonymous functions.
+- Merging records whose fields have the same names in another order, mutually recursive records, and
+  a copy into main. Naming copies that have eight type arguments.
+- Growth through a case, behind `show`, among permuted type arguments, and round a cycle of 2,000
+  functions. Chains of 100,000 steps in a source of one line, which took 9 s.
+- Thirty short programs that mix inference with hiding and function values. A type 990 deep inside
+  990 blocks, and long rows of `else if`. Odd numbers, control characters, and the smallest Int.
+- Output to a terminal from a program that hangs, a fault after some output, closed streams, eight
+  builds to one file at once, dangling and looping links, file names that aren't UTF-8, and the source
+  as the output by way of `..`, `/dev/stdout` or `/dev/fd/3`.
