@@ -1,9 +1,7 @@
 # Notes
 
 ## Open questions about the spec
-- Should the report count the function that the output has for `type_name[T]` as a value? The ticket
-  says that naming it is one expression, so it's left out, as every built-in function's code is. A
-  report on the output itself can't tell it from one of mine, and is 3 larger for each such type.
+None.
 
 ## Rules that must always hold
 1. My compiled program does what my generic program says.
@@ -21,7 +19,7 @@
 10. Copies that name functions which differ are never merged.
 11. `type_name` gives the whole name of the type, in the same spelling as messages use. That's its
     name in my source, both under `run` and in the built program, whatever was merged.
-12. A program that was accepted before `type_name` was built in keeps its behavior and its report.
+12. A program's own `type_name` keeps its meaning.
 
 ## Other rules that a user would notice
 - The compiler reads a small language of its own, and writes the same language without generics,
@@ -42,6 +40,8 @@
   for one.
 - `type_name[T]` doesn't need `T`, so it can name a record that grows or that contains itself.
 - For merging, `type_name[Int]()` is a call, and so isn't the same code as `"Int"`.
+- The report leaves out the function that the output has for `type_name[T]` as a value. A report on
+  the output itself can't tell it from one of mine, and is 3 larger for each such type.
 - A name in parentheses is a value, so `(f)(1)` calls the variable `f` if there is one, whatever its
   type, and the report counts it as a call of a value.
 - A needed type that's only partly known is used by calls and records too, as by a function's name.
