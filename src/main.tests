@@ -365,3 +365,71 @@ test "type_name is refused without its type, or over a limit" with scenarios {
     expect result.exit_code == 1 and result.stdout == "" and result.stderr.contains(reason)
   })
 }
+
+fn expect_refusal(source: Str, stderr: Str) {
+  with_tool(() => {
+    write_file("in.gen", source)
+    expect run_command("run in.gen") == CommandResult { exit_code: 1, stderr }
+  })
+}
+
+test "a case for just one type argument is refused, even if main doesn't need it" with scenarios {
+  (source, place, name) = each(
+    (
+      """
+        record Meters \{}
+        record Feet \{}
+        record Length[U] \{ n: Int }
+        open fn show[T](x: T) -> Text
+        fn show for Length[Meters](x: Length[Meters]) -> Text \{ to_text(x.n) ++ " m" }
+        fn main() \{ print(show(Length[Feet](n: 10))) }
+        """,
+      "5:20",
+      "Meters",
+    ),
+    (
+      """
+        open fn kind[T](x: T) -> Text
+        fn kind for Option[Int](x: Option[Int]) -> Text \{ "maybe a number" }
+        fn main() \{ print(kind(some("a"))) }
+        """,
+      "2:20",
+      "Int",
+    ),
+    (
+      """
+        record Pair[A, B] \{ first: A, second: B }
+        open fn show[T](x: T) -> Text
+        fn show for Pair[A, Grams](x: Pair[A, Grams]) -> Text \{ "weighed" }
+        fn main() \{ print("unused") }
+        record Grams \{ n: Int }
+        """,
+      "3:21",
+      "Grams",
+    ),
+  )
+
+  message = "`{name}` is a type, but a case covers every type argument"
+  expect_refusal(source, "in.gen:{place}: {message}\n")
+}
+
+test "a case tells its type arguments apart by another open function" with scenarios {
+  source = """
+    record Meters \{}
+    record Feet \{}
+    record Length[U] \{ n: Int }
+    open fn unit[T]() -> Text
+    fn unit for Meters() -> Text \{ " m" }
+    fn unit for Feet() -> Text \{ " ft" }
+    open fn show[T](x: T) -> Text
+    fn show for Length[U](x: Length[U]) -> Text \{ to_text(x.n) ++ unit[U]() }
+    fn same[Feet](x: Feet) -> Feet \{ x }
+    fn main() \{
+      print(show(Length[Feet](n: 10)))
+      print(show(Length[Meters](n: 3)))
+      print(same("hidden"))
+    }
+    """
+
+  expect_to_print(source, "10 ft\n3 m\nhidden\n")
+}
