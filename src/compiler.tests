@@ -166,6 +166,33 @@ test "type_name gives the whole name of any type, as a message spells it" (
     and message == "expected `{name}`, but this is `Bool`"
 }
 
+// Every type in the program below. Those that take no type arguments come first.
+const type_names: List<Text> = ["Unit", "Bool", "Int", "Text", "Early", "Late", "Option", "Pair"]
+
+// Whatever a case has in its brackets, it's used here for a drawn pair of types.
+test "a case never runs for a type that it wasn't written for" (seed: u32) {
+  var rng = random.new(seed)
+  written = ["A", "B"].map(own => if rng.chance(0.5) { "{own}" } else { type_names[rng.below(8)] })
+  used = List.filled_by(2, _ => type_names[rng.below(6)])
+  source = """
+    record Early \{} record Pair[Int, Late] \{} open fn name[Early]() -> Text
+    fn name for Pair[{written.join(", ")}]() -> Text \{ type_name[Pair[{written.join(", ")}]]() }
+    fn main() \{ print(name[Pair[{used.join(", ")}]]()) }
+    record Late \{}
+    """
+
+  program = compile(source) catch refusal {
+    position = written.find_where(name => type_names.has(name)) else fail refusal
+    column = "fn name for Pair[".size + 1 + written[..position].sum(name => name.size + 2)
+    expect refusal.describe("t", source)
+      == "t:2:{column}: `{written[position]}` is a type, but a case covers every type argument"
+    return
+  }
+
+  for position, name in written { expect name == used[position] or not type_names.has(name) }
+  expect printed_by(program) == ["Pair[{used.join(", ")}]"]
+}
+
 test "a copy that was merged away gets no bytecode" {
   program = compile(`fn f[T]() { print("a") } fn main() { f[Int](); f[Bool](); f[Text]() }`)
   expect bytecode.lower(program).count(function => not function.instructions.is_empty()) == 2
