@@ -20,6 +20,7 @@ None.
 11. `type_name` gives the whole name of the type, in the same spelling as messages use. That's its
     name in my source, both under `run` and in the built program, whatever was merged.
 12. A program's own `type_name` keeps its meaning.
+13. A case never runs for a type that it wasn't written for.
 
 ## Other rules that a user would notice
 - The compiler reads a small language of its own, and writes the same language without generics,
@@ -32,6 +33,8 @@ None.
 - A running program's stack is limited, but not its texts, Options and captured values.
 - Every body is type-checked, even one that main doesn't need. A missing case, a growing type or a
   record that contains itself is only refused if main needs it.
+- In a case's brackets, a name with brackets of its own is refused as a type, even if there's no
+  such type.
 - Code that can never run still counts as needed, as in an `if false`.
 - A type that's only named as a type argument, and never holds a value, gets no copy.
 - `Option[T]` and function types stay built in, since each is one word whatever it holds. Each one

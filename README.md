@@ -82,6 +82,10 @@ values. Any of those can use up the computer's memory.
 - The built-in types are `Int` (64 bits), `Bool`, `Text`, `Unit`, `Option[T]` and function types. An
   Option is a pointer, so a record can refer to itself through one.
 - The names of types are capitalized, and other names aren't. Fields are given in declared order.
+- A case covers every type argument, so the names in its brackets are new type parameters. None may
+  be the name of a built-in type, or of a record anywhere in the file: `fn show for Option[Int]` is
+  refused, even if main never needs it. A function's or a record's own type parameter may hide a
+  type.
 - A block's value is its last expression. A line break or `;` ends a statement, and `{}` is the
   Unit.
 - From loosest to tightest, the operators are `or`, `and`, `not`, comparisons, `++` (which joins
@@ -182,6 +186,7 @@ and name `type_name`.
 - A program that's within the limits is accepted. One whose types are too large is refused, and its
   chain is a true one from main to such a type. Only that last type may be shortened.
 - `type_name` gives the whole name, as a type error spells it, for types of up to 998 names.
+- A case with a type's name in its brackets is refused, and any other runs for all type arguments.
 - `run` makes no more code than `build` writes.
 - The report's rows, their order and its three totals.
 

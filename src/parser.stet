@@ -79,7 +79,7 @@ fn Parser.declaration(edit self) -> Declaration {
 
   name = @name()
   target: Name? = if not is_open and @eat("for") { @name(:type_name) } else { none }
-  type_parameters = @type_parameters()
+  type_parameters = @type_parameters(is_case: target is not none)
   members = @members("(", ")")
   result = @result()
   if is_open {
@@ -96,10 +96,16 @@ fn Parser.declaration(edit self) -> Declaration {
   Declaration { name, type_parameters, members, result, form }
 }
 
-fn Parser.type_parameters(edit self) -> List<Name> {
+fn Parser.type_parameters(edit self, is_case: Bool = false) -> List<Name> {
   var names = List<Name>()
   if @eat("[") {
-    while @has_item(names.size, "]") { names.push(@name(:type_name)) }
+    while @has_item(names.size, "]") {
+      name = @name(:type_name)
+
+      // Only a type takes arguments, as in a case for `Option[Box[T]]`.
+      if is_case and @sees("[") { fail problem.type_in_case(name) }
+      names.push(name)
+    }
   }
 
   names

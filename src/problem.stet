@@ -16,6 +16,10 @@ pub fn too_many_names(at: Size) -> Problem {
   Problem { at, message: "this needs a type of over {generic.max_type_names} names" }
 }
 
+pub fn type_in_case(name: syntax.Name) -> Problem {
+  Problem { at: name.at, message: "`{name.text}` is a type, but a case covers every type argument" }
+}
+
 pub fn Problem.describe(self, file_name: Str, source: Str) -> Text {
   index = scan.LineIndex.new(source)
   var lines: List<Text> = [located(file_name, index.position(@at), @message)]

@@ -6,6 +6,8 @@ import ./syntax { Declaration, Name, Reference, TypeName }
 pub fn id_of_declaration(position: Size) -> DefinitionId { BuiltIn.all.size + position }
 
 pub fn declare(declarations: [Declaration]) -> Program {
+  check_case_parameters(declarations)
+
   var program = Program {}
   for built_in in BuiltIn.all {
     program.ids[built_in.type_name] = program.definitions.size
@@ -28,6 +30,22 @@ pub fn declare(declarations: [Declaration]) -> Program {
   }
 
   program
+}
+
+// A case's parameters can't hide types, or one for every Option could be written `Option[Int]`.
+fn check_case_parameters(declarations: [Declaration]) {
+  var types = Set<Text>()
+  for built_in in BuiltIn.all { types.add(built_in.type_name) }
+  for declaration in declarations {
+    if declaration.form is :record { types.add(declaration.name.text) }
+  }
+
+  for declaration in declarations {
+    if declaration.form is not :case_for(_, _) { continue }
+    for parameter in declaration.type_parameters {
+      if types.has(parameter.text) { fail problem.type_in_case(parameter) }
+    }
+  }
 }
 
 fn built_in_definition(built_in: BuiltIn) -> Definition {

@@ -41,6 +41,12 @@ test "a case has to fit its open function" {
   expect refusal("open fn f[A, B]()") == "an open function has exactly one type parameter"
 }
 
+test "a type in a case's brackets is called one, even if it's repeated or has arguments" {
+  target = each("Pair[Box, Box]", "Option[Box]", "Option[Box[T]]", "Pair[A, Box[Int]]")
+  expect refusal("{show} record Pair[A, B] \{} fn show for {target}(x: Box[Int]) -> Text \{}")
+    == "`Box` is a type, but a case covers every type argument"
+}
+
 test "a case can't multiply its open function's types past the limit" {
   parameters = List.filled_by(40, i => "T{i}").join(", ")
   open = "record Wide[{parameters}] \{} open fn f[T]() -> Wide[{"T, ".repeat(40)}]"
