@@ -21,6 +21,8 @@ None.
     name in my source, both under `run` and in the built program, whatever was merged.
 12. A program's own `type_name` keeps its meaning.
 13. A case never runs for a type that it wasn't written for.
+14. A built-in function, or an operator that takes only one type, accepts whatever my own function
+    with those parameter types would.
 
 ## Other rules that a user would notice
 - The compiler reads a small language of its own, and writes the same language without generics,

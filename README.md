@@ -94,6 +94,8 @@ values. Any of those can use up the computer's memory.
   `type_name[T]()`.
 - Type arguments are inferred from the type that's needed, and then from the arguments, left to
   right. Where that isn't enough, write them, as in `or_else[Int](none, 7)` or `none[Int]`.
+  `print`, `to_text` and an operator that takes one type need that type, as any function does. A
+  comparison takes several, so its first operand needs none.
 
 ### Functions as values
     fn apply[A, B](value: A, f: fn(A) -> B) -> B { f(value) }
@@ -187,6 +189,8 @@ and name `type_name`.
   chain is a true one from main to such a type. Only that last type may be shortened.
 - `type_name` gives the whole name, as a type error spells it, for types of up to 998 names.
 - A case with a type's name in its brackets is refused, and any other runs for all type arguments.
+- `print`, `to_text` and each operator that takes one type accept and refuse the same operands as a
+  function with those parameter types.
 - `run` makes no more code than `build` writes.
 - The report's rows, their order and its three totals.
 

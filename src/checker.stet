@@ -203,7 +203,7 @@ fn operator_types(operator: Operator) -> (List<BuiltIn>, BuiltIn) {
 
 fn Checker.operate(edit self, operator: Operator, operands: [Expression]) -> Typed {
   (allowed, gives) = operator_types(operator)
-  first = @check(operands[0], :unknown)
+  first = @check(operands[0], if allowed is [only] { only.term() } else { :unknown })
   if not allowed.any(built_in => built_in.term() == first.term) {
     names = allowed.map(built_in => "`{built_in.type_name}`").join(" or ")
     fail @mismatch(operands[0].at, names, first.term)
