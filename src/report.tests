@@ -66,6 +66,24 @@ test "type_name has no row, and calling or naming it is one expression" {
     == "No generic definition is used.\nSize: 9 as written, 9 with every copy, 9 after merging.\n"
 }
 
+test "a missing or empty else counts nothing, and the two forms merge" {
+  expect report_on("""
+    fn f[T]() \{ if true \{ print("a") } }
+    fn g[T]() \{ if true \{ print("a") } else \{} }
+    fn h[T](o: Option[T]) \{ if let x = o \{ print("a") } else if false \{ print("b") } }
+    fn main() \{ f[Int](); g[Int](); h(some(1)); h(some("a")) }
+    """)
+    == """
+      Definition  Line  Size  Copies  Merged  Kept  Growth
+      h[T]           3    13       2       0     2     +13
+      f[T]           1     7       1       0     1       0
+      g[T]           2     7       1       1     0      -7
+
+      Size: 37 as written, 50 with every copy, 43 after merging.
+
+      """
+}
+
 // A declaration's figures, worked out from the texts of the source and the output.
 type Figures { position: Int, size: Int, copies: Int = 0, kept: Int = 0 }
 
