@@ -1,3 +1,4 @@
+import random { Rng }
 import ./census
 import ./compiler
 import ./emitter
@@ -84,6 +85,65 @@ test "a missing or empty else counts nothing, and the two forms merge" {
       """
 }
 
+// Source text, with a size that's added up as it's written, and so owes nothing to the parser.
+type Written { text: Text, size: Int }
+
+// Counted by hand. Between them they have each kind of expression that holds no block.
+const simple_statements: List<(Text, Int)> = [
+  (`print("a")`, 2),
+  (`(print)(to_text(1))`, 4),
+  ("print(type_name[Int]())", 2),
+  ("main()", 1),
+  ("let a = main", 2),
+  ("let a: Int = (1 + -2)", 5),
+  ("let a = true or not false and 1 < 2", 9),
+  ("let a = some(none[Int])", 3),
+  ("v = Cell(n: v).n", 4),
+]
+
+fn drawn_block(edit rng: Rng, depth: Int) -> Written {
+  statements = List.filled_by(rng.below(3), _ => drawn_statement(edit rng, depth))
+  Written {
+    text: "\{{statements.map(statement => statement.text).join("; ")}}",
+    size: 1 + statements.sum(statement => statement.size),
+  }
+}
+
+fn drawn_statement(edit rng: Rng, depth: Int) -> Written {
+  if depth == 0 or rng.chance(0.3) {
+    (text, size) = simple_statements[rng.below(simple_statements.size)]
+    return Written { text, size }
+  }
+
+  if rng.chance(0.5) { return drawn_if(edit rng, depth - 1) }
+  block = drawn_block(edit rng, depth - 1)
+  match rng.below(3) {
+    0 => block
+    1 => Written { text: "while false {block.text}", size: 2 + block.size }
+    else => Written { text: "fn(p: Int) \{ var v = p; {block.text} }(1)", size: 7 + block.size }
+  }
+}
+
+fn drawn_if(edit rng: Rng, depth: Int) -> Written {
+  then = drawn_block(edit rng, depth)
+  text = "if {if rng.chance(0.5) { "true" } else { "let x = none[Int]" }} {then.text}"
+  size = 2 + then.size
+  if rng.chance(0.3) { return Written { text, size } }
+
+  other = if rng.chance(0.3) { drawn_if(edit rng, depth) } else { drawn_block(edit rng, depth) }
+  other_size = if other.text == "\{}" { 0 } else { other.size }
+  Written { text: "{text} else {other.text}", size: size + other_size }
+}
+
+// Apart from its drawn block, main is 6 and Cell is 2.
+test "the report counts just what's written, in the source and in the output" (seed: u32) {
+  var rng = random.new(seed)
+  block = drawn_block(edit rng, 3)
+  source = "record Cell \{ n: Int } fn main() \{ var v = Cell(n: 1).n; {block.text} }"
+  expect report_on(source).contains("Size: {8 + block.size} as written")
+  expect report_on(emitter.emit(compiler.compile(source))) == report_on(source)
+}
+
 // A declaration's figures, worked out from the texts of the source and the output.
 type Figures { position: Int, size: Int, copies: Int = 0, kept: Int = 0 }
 
@@ -134,7 +194,8 @@ fn nodes_below(expression: Expression, functions: Set<Text>) -> Int {
     :call_value(x, xs) => nodes_in([x], functions) + nodes_in(xs, functions)
     :construct(_, _, values) => nodes_in(values, functions)
     :repeat(x, y) => nodes_in([x, y], functions)
-    :branch(x, y, z) | :unwrap(_, x, y, z) => nodes_in([x, y, z], functions)
+    :branch(x, y, z) | :unwrap(_, x, y, z) =>
+      nodes_in(if z.form is :block([]) { [x, y] } else { [x, y, z] }, functions)
   }
 }
 
