@@ -23,6 +23,7 @@ None.
 13. A case never runs for a type that it wasn't written for.
 14. A built-in function, or an operator that takes only one type, accepts whatever my own function
     with those parameter types would.
+15. The report counts only what's written in the program.
 
 ## Other rules that a user would notice
 - The compiler reads a small language of its own, and writes the same language without generics,

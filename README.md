@@ -42,6 +42,7 @@ The output renames a variable that could hide a function there.
 
 A definition's size is 1, plus 1 for each field, parameter and expression. Its growth is
 (kept − 1) × size, and the largest comes first. What main doesn't need is left out of every figure.
+A missing `else` counts nothing, and nor does an empty `else {}`, which the output leaves out.
 
 Naming a function counts as one expression. Calling a value counts one, plus the expression that's
 called and the arguments. An anonymous function has no row. It adds 1, plus its parameters and body,
@@ -192,7 +193,8 @@ and name `type_name`.
 - `print`, `to_text` and each operator that takes one type accept and refuse the same operands as a
   function with those parameter types.
 - `run` makes no more code than `build` writes.
-- The report's rows, their order and its three totals.
+- The report's rows, their order and its three totals. Sizes are also compared with ones that are
+  counted without the parser.
 
 **Only tested on fixed examples:** the parser (which the interpreter and the model share), the other
 refusals and their chains, run-time faults, the spelling of the output's names, a program's own
