@@ -66,8 +66,9 @@ None.
   replaces its source.
 - Overflow, division by zero and a full stack stop a running program. The message names no function,
   since merging may have replaced it. Division rounds toward zero, and texts compare by their bytes.
-- A running program stops if its output can't be written. Output to a pipe or a file is buffered, so
-  its last lines are lost if it's killed.
+- A running program stops if its output can't be written. A line reaches a pipe or a file within
+  about a second, whatever the program goes on to do, so killing it loses only what it just printed.
+  Only freeing gigabytes of values at once can hold a line up for longer.
 - A number has no sign of its own, so the smallest Int is written `-9223372036854775807 - 1`.
 - An expression that goes on to another line has its operator before the break, even in parentheses.
 - These limits are fixed: 1,000 levels of nesting (each operator in a row counts as one), 1,000

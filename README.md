@@ -16,7 +16,8 @@ value.
     tmp/stamp run examples/endless.gen                    # refused, with the chain that grows
 
 The exit code is 1 if the program is refused, 2 for a wrong option, a file that can't be used or
-output that can't be written, and 3 if the program stops with a fault.
+output that can't be written, and 3 if the program stops with a fault. What a running program prints
+reaches a pipe or a file within about a second, even if the program then hangs.
 
 ## Merging
 Two records are merged if they hold the same kinds of value in the same order and nesting. Two
@@ -198,4 +199,5 @@ and name `type_name`.
 
 **Only tested on fixed examples:** the parser (which the interpreter and the model share), the other
 refusals and their chains, run-time faults, the spelling of the output's names, a program's own
-`type_name`, the command's files and exit codes, and the time that large sources take.
+`type_name`, the command's files and exit codes, how soon a printed line is shown, and the time that
+large sources take.

@@ -18,7 +18,7 @@ const roomy = Limits { max_names: 1000 }
 
 fn printed_by(program: concrete.Program) -> List<Text> {
   var lines = List<Text>()
-  machine.run(bytecode.lower(program), line => lines.push(line))
+  machine.run(bytecode.lower(program), line => lines.push(line), () => {})
   lines
 }
 

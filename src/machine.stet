@@ -7,6 +7,9 @@ import ./syntax { Operator }
 const max_calls = 1_000_000
 const max_stack_words = 1 << 24
 
+// This takes some milliseconds, so a line shows promptly, and flushes are too rare to cost much.
+const work_between_flushes = 1 << 20
+
 // A fault doesn't name its function, since merging may have put another in that one's place.
 pub table Fault    | message: Str {
   overflow         | "a number doesn't fit in 64 bits"
@@ -17,9 +20,23 @@ pub table Fault    | message: Str {
 type Frame { function: FunctionId, base: Size, next: Size = 0 }
 type Stack { words: List<Word> = [] }
 
-// Runs main, and passes each line that it prints to `print`. If that fails, the program stops.
-pub fn run<E>(functions: [Function], print: fn(Str) fails E) {
-  var stack = Stack {}, callers = List<Frame>()
+// Counts work, which is instructions, and the words or bytes that they copy or compare. Popping a
+// word counts nothing, since pushing it did. Counting each instruction would be slow, so they're
+// counted a loop's round or a function at a time.
+type Meter { work_left: Int = work_between_flushes }
+
+inline fn Meter.count<E>(edit self, work: Int, flush: fn() fails E) {
+  @work_left -= work
+  if @work_left < 0 {
+    @work_left = work_between_flushes
+    flush()
+  }
+}
+
+// Runs main, and passes each line that it prints to `print`. It calls `flush` many times a second,
+// whatever the program is doing. If either fails, the program stops.
+pub fn run<E>(functions: [Function], print: fn(Str) fails E, flush: fn() fails E) {
+  var stack = Stack {}, callers = List<Frame>(), meter = Meter {}
   var frame = stack.enter(functions, concrete.main_id)
   loop {
     function = functions[frame.function]
@@ -33,16 +50,24 @@ pub fn run<E>(functions: [Function], print: fn(Str) fails E) {
         stack.words.push(stack.words[frame.base + offset])
       }
       :load(offset, words) => {
+        meter.count(words, flush)
         stack.check_room(words)
         for i in 0..words { stack.words.push(stack.words[frame.base + offset + i]) }
       }
-      :load_captured(offset, words) => stack.load_captured(frame.base, offset, words)
-      :make_closure(id, captures) => stack.make_closure(frame.base, id, captures)
+      :load_captured(offset, words) => {
+        meter.count(words, flush)
+        stack.load_captured(frame.base, offset, words)
+      }
+      :make_closure(id, captures) => {
+        meter.count(captures.sum(place => place.words), flush)
+        stack.make_closure(frame.base, id, captures)
+      }
       :store(offset, words) => for i in reverse 0..words {
         word = stack.pop()
         stack.words[frame.base + offset + i] = word
       }
       :keep_field(words_before, words, words_after) => {
+        meter.count(words, flush)
         end = stack.words.size - words_after
         stack.words.truncate(end)
         stack.words.remove_range(end - words - words_before, end - words)
@@ -52,24 +77,32 @@ pub fn run<E>(functions: [Function], print: fn(Str) fails E) {
         stack.words.push(:present(Frozen.of(item)))
       }
       :unwrap_or_jump(target) => if stack.pop() is :present(item) {
+        meter.count(item.size, flush)
         stack.words.extend(item)
       } else {
         frame.next = target
       }
-      :jump(target) => frame.next = target
+      :jump(target) => {
+        if target < frame.next { meter.count(frame.next - target, flush) }
+        frame.next = target
+      }
       :jump_unless(target) => if stack.pop() is :bool(false) { frame.next = target }
       :operate(:print) => print(as_text(stack.pop()))
-      :operate(operator) => stack.operate(operator)
+      :operate(operator) => stack.operate(operator, bytes => meter.count(bytes, flush))
       :call(callee) => {
+        meter.count(functions[callee].instructions.size, flush)
         suspend(edit callers, frame)
         frame = stack.enter(functions, callee)
       }
       :call_value(argument_words) => {
         suspend(edit callers, frame)
         callee = stack.callee_below(argument_words)
+        meter.count(functions[callee].instructions.size, flush)
         frame = stack.enter(functions, callee)
       }
       :leave => {
+        meter.count(frame.next + stack.words.size - frame.base, flush)
+
         // The result is above the frame, and takes its place.
         stack.words.remove_range(frame.base, frame.base + function.frame_words)
         frame = callers.pop() else return
@@ -130,11 +163,19 @@ fn Stack.enter(edit self, functions: [Function], id: FunctionId) -> Frame {
 }
 
 // Without `inline`, this stays out of the main loop, and arithmetic is slower.
-inline fn Stack.operate(edit self, operator: Operator) {
+inline fn Stack.operate<E>(edit self, operator: Operator, count_bytes: fn(Int) fails E) {
   last = @pop()
   if operator.operand_count == 1 { return @words.push(unary(operator, last)) }
   top = @words.size - 1
+  if last is :text(right) {
+    count_bytes(bytes_read(operator, as_text(@words[top]), right))
+  }
+
   @words[top] = binary(operator, @words[top], last)
+}
+
+fn bytes_read(operator: Operator, left: Str, right: Str) -> Int {
+  if operator is :join { left.size + right.size } else { min(left.size, right.size) }
 }
 
 fn unary(operator: Operator, operand: Word) -> Word {

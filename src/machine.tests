@@ -15,12 +15,18 @@ const library = """
   fn depth(n: Int) -> Int \{ if n == 0 \{ 0 } else \{ 1 + depth(n - 1) } }
   """
 
+fn lowered(body: Str) -> List<Function> {
+  checked = checker.check(parser.parse("fn main() \{ {body} }\n{library}"))
+  var program = stamper.stamp(checked, stamper.Limits {})
+  layout.measure(edit program)
+  bytecode.lower(program)
+}
+
 // Returns the lines that this body of main prints, and then its fault if it has one.
 fn output(body: Str) -> Text {
-  checked = checker.check(parser.parse("fn main() \{ {body} }\n{library}"))
-  var program = stamper.stamp(checked, stamper.Limits {}), lines = List<Text>()
-  layout.measure(edit program)
-  run(bytecode.lower(program), line => lines.push(line)) catch fault { lines.push(fault.name) }
+  functions = lowered(body)
+  var lines = List<Text>()
+  run(functions, line => lines.push(line), () => {}) catch fault { lines.push(fault.name) }
   lines.join(" ")
 }
 
@@ -114,4 +120,11 @@ test "a long chain of closures is built and dropped, and calling it can fill the
     f(); say(i)
     """)
     == "500000 stack_overflow"
+}
+
+test "many lines share each flush" {
+  body = "var i = 0; while i < 200000 \{ say(i); i = i + 1 }"
+  var flushes = 0
+  run(lowered(body), _ => {}, () => { flushes += 1 })
+  expect 1 <= flushes <= 20
 }

@@ -74,9 +74,18 @@ fn build(file: cli.File, out: cli.File?, program: Program) {
   io.save_or_print(out?.path(), add => add(emitter.emit(program)))
 }
 
+fn flush_stdout() {
+  // `busy` only means that the reader is slow.
+  if Stdout.flush() is :failed(reason) and reason is not :busy {
+    fail io.Error { path: "standard output", reason }
+  }
+}
+
 fn run(program: Program) {
   functions = bytecode.lower(program)
-  io.with_stdout(add => machine.run(functions, line => add("{line}\n"))) catch Fault(fault) {
+  io.with_stdout(add => {
+    machine.run(functions, line => add("{line}\n"), flush_stdout)
+  }) catch Fault(fault) {
     fail Failure {
       exit_code: program_fault,
       message: "stamp: the program stopped: {fault.message}",

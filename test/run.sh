@@ -39,5 +39,9 @@ echo 'fn main() { while true { print("more") } }' > endless.gen
 expect_exit 2 on_full_disk run endless.gen
 expect_text err 'the disk is full'
 
+echo 'fn main() { print("once"); while true {} }' > hanging.gen
+expect_exit 2 on_full_disk run hanging.gen
+expect_text err 'the disk is full'
+
 expect_exit 0 "$PROGRAM" --help
 expect_text out usage
