@@ -469,3 +469,26 @@ test "a comparison takes several types, so it says nothing of its first operand"
     "in.gen:5:16: can't infer `T`, so write `zero[...]`\n",
   )
 }
+
+test "a type that's merely large isn't said to keep growing" with scenarios {
+  source = """
+    record P[A, B] \{ a: A, b: B }
+    fn d[T](x: T) -> P[T, T] \{ P(a: x, b: x) }
+    fn main() \{ let x = d(d(d(d(d(d(1)))))); print("ok") }
+    """
+
+  with_tool(() => {
+    write_file("in.gen", source)
+    half = "P[P[P[..., ...], P[..., ...]], P[P[..., ...], P[..., ...]]]"
+    expect run_command("run in.gen") == CommandResult {
+      exit_code: 1,
+      stderr: """
+        in.gen:3:17: types grow too large: one combination has over 100 names (--max-names)
+          in.gen:3:17: main needs P[{half}, {half}]
+
+        """,
+    }
+
+    expect run_command("run in.gen --max-names 200") == CommandResult { stdout: "ok\n" }
+  })
+}
