@@ -192,7 +192,10 @@ test "a generated program is refused just when a type is too large, with a true 
   needed = census.all_needed(parser.parse(sample.explicit), max_names)
   fits = needed.all(each => each.name_count() <= max_names)
   program = stamp(checker.check(parser.parse(sample.source)), Limits { max_names }) catch refusal {
-    expect not fits and refusal.message.contains("over {max_names} names")
+    // The message says only what's known, since the growth may or may not be endless.
+    expect not fits
+    expect refusal.message
+      == "types grow too large: one combination has over {max_names} names (--max-names)"
     expect_true_chain(sample, refusal, max_names)
     return
   }
