@@ -32,6 +32,8 @@ None.
   and fields are called. `Int` and `Bool` differ, though each takes one word.
 - Copies of different definitions may be merged, and so may plain records and functions.
 - The limits on growing types have defaults, which options can change.
+- A combination that's over `--max-names` gets one message, "types grow too large", whether or not
+  the growth is endless.
 - The number of copies is limited, but not their total size, and all are made before any is merged.
 - A running program's stack is limited, but not its texts, Options and captured values.
 - Every body is type-checked, even one that main doesn't need. A missing case, a growing type or a

@@ -53,7 +53,7 @@ test "the limits can be changed" with scenarios {
     expect run_command("run endless.gen --max-names 3") == CommandResult {
       exit_code: 1,
       stderr: """
-        endless.gen:5:18: types keep growing: one combination has over 3 names (--max-names)
+        endless.gen:5:18: types grow too large: one combination has over 3 names (--max-names)
           endless.gen:8:13: main needs wrap[Int]
           endless.gen:5:18: wrap[Int] needs wrap[Box[Int]]
           endless.gen:5:18: wrap[Box[Int]] needs wrap[Box[Box[Int]]]

@@ -173,7 +173,7 @@ fn Stamper.need(edit self, combination: CombinationId, cause: Cause?) -> Instanc
   if @combinations.name_counts[combination] > @limits.max_names {
     fail @problem(
       id,
-      "types keep growing: one combination has over {@limits.max_names} names (--max-names)",
+      "types grow too large: one combination has over {@limits.max_names} names (--max-names)",
     )
   }
 

@@ -59,7 +59,7 @@ test "an open function leads to the case for its type" {
 test "a function whose types grow stops at the limit, and its chain is shown" {
   code = "fn main() \{ f[Int]() }\nfn f[T]() \{ f[Box[T]]() }"
   expect outcome(code, Limits { max_names: 8 }) == """
-    t:2:13: types keep growing: one combination has over 8 names (--max-names)
+    t:2:13: types grow too large: one combination has over 8 names (--max-names)
       t:1:13: main needs f[Int]
       t:2:13: f[Int] needs f[Box[Int]]
       t:2:13: f[Box[Int]] needs f[Box[Box[Int]]]
@@ -72,7 +72,7 @@ test "a function whose types grow stops at the limit, and its chain is shown" {
 test "a record whose types grow stops too" {
   code = "fn main() \{ let a = none[R[Int]] }\nrecord R[T] \{ next: Option[R[Box[T]]] }"
   expect outcome(code, Limits { max_names: 4 }) == """
-    t:2:21: types keep growing: one combination has over 4 names (--max-names)
+    t:2:21: types grow too large: one combination has over 4 names (--max-names)
       t:1:21: main needs R[Int]
       t:2:21: R[Int] needs Option[R[Box[Int]]]
       t:2:21: Option[R[Box[Int]]] needs R[Box[Int]]
@@ -87,7 +87,7 @@ test "a chain shows which of many type arguments grows" {
     """
 
   expect outcome(code, Limits { max_names: 9 }).replace("Int, ", "") == """
-    t:2:28: types keep growing: one combination has over 9 names (--max-names)
+    t:2:28: types grow too large: one combination has over 9 names (--max-names)
       t:1:13: main needs f[Int]
       t:2:28: f[Int] needs f[Box[Int]]
       t:2:28: f[Box[Int]] needs f[Box[Box[Int]]]
@@ -104,7 +104,7 @@ test "a chain shows a combination that's within the limit in full, however deep 
 test "types that double, branch or grow through other functions stop quickly, with a short chain" {
   body = each("f[Pair[T, T]]()", "f[Box[T]](); f[Option[T]]()", "g[Option[T]]()")
   refusal = outcome("fn main() \{ f[Int]() } fn f[T]() \{ {body} } fn g[T]() \{ f[T]() }")
-  expect refusal.contains("types keep growing") and refusal.contains("main needs f[Int]")
+  expect refusal.contains("types grow too large") and refusal.contains("main needs f[Int]")
   expect refusal.size < 1500
 }
 
@@ -131,7 +131,7 @@ test "a function type counts toward both limits, and needs its parameters and re
 test "a record that grows through a function type stops, and that type is a step in the chain" {
   code = "fn main() \{ let a = none[R[Int]] }\nrecord R[T] \{ next: fn() -> R[Box[T]] }"
   expect outcome(code, Limits { max_names: 4 }) == """
-    t:2:21: types keep growing: one combination has over 4 names (--max-names)
+    t:2:21: types grow too large: one combination has over 4 names (--max-names)
       t:1:21: main needs R[Int]
       t:2:21: R[Int] needs fn() -> R[Box[Int]]
       t:2:21: fn() -> R[Box[Int]] needs R[Box[Int]]
@@ -145,7 +145,7 @@ test "naming a function needs its copy, and is a step in a chain" {
 
   code = "fn main() \{ let f = grow[Int] }\nfn grow[T]() \{ let next = grow[fn() -> T] }"
   expect outcome(code, Limits { max_names: 3 }) == """
-    t:2:27: types keep growing: one combination has over 3 names (--max-names)
+    t:2:27: types grow too large: one combination has over 3 names (--max-names)
       t:1:21: main needs grow[Int]
       t:2:27: grow[Int] needs grow[fn() -> Int]
       t:2:27: grow[fn() -> Int] needs grow[fn() -> fn() -> Int]
@@ -167,7 +167,7 @@ test "a copy of type_name counts toward both limits, and doesn't need its type" 
   expect outcome(code, Limits { max_names: 3, max_copies: 1 }) == "main type_name[Box[Int]]"
   expect outcome(code, Limits { max_copies: 0 }).contains("over 0 copies")
   expect outcome(code, Limits { max_names: 2 }) == """
-    t:1:19: types keep growing: one combination has over 2 names (--max-names)
+    t:1:19: types grow too large: one combination has over 2 names (--max-names)
       t:1:19: main needs type_name[Box[Int]]
     """
 }
