@@ -97,7 +97,8 @@ values. Any of those can use up the computer's memory.
 - Type arguments are inferred from the type that's needed, and then from the arguments, left to
   right. Where that isn't enough, write them, as in `or_else[Int](none, 7)` or `none[Int]`.
   `print`, `to_text` and an operator that takes one type need that type, as any function does. A
-  comparison takes several, so its first operand needs none.
+  comparison takes several, so nothing is inferred for its first operand: `zero() == 0` needs
+  `zero[Int]`.
 
 ### Functions as values
     fn apply[A, B](value: A, f: fn(A) -> B) -> B { f(value) }

@@ -444,7 +444,9 @@ const zeros = """
 test "type arguments are inferred from the type that a built-in needs" with scenarios {
   source = """
     {zeros}
-    fn or_else[T](option: Option[T], other: T) -> T \{ if let item = option \{ item } else \{ other } }
+    fn or_else[T](option: Option[T], other: T) -> T \{
+      if let item = option \{ item } else \{ other }
+    }
     fn main() \{
       print(zero())
       print(or_else(none, "x"))
