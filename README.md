@@ -17,13 +17,15 @@ value.
 
 The exit code is 1 if the program is refused, 2 for a wrong option, a file that can't be used or
 output that can't be written, and 3 if the program stops with a fault. What a running program prints
-reaches a pipe or a file within about a second, even if the program then hangs.
+reaches a pipe or a file within about a second, even if the program then hangs. If that output can't
+be written, the program stops.
 
 ## Merging
-Two records are merged if they hold the same kinds of value in the same order and nesting. Two
-functions are merged if they have the same code, use the same layouts, and call or name functions
-that are merged too. Names don't matter, and recursive copies can merge. In the output, a comment
-above each survivor lists what it stands for. From examples/units.gen:
+Two records are merged if they have the same layout, which means the same kinds of value in the same
+order and nesting. `Int` and `Bool` differ, though each takes one word. Two functions are merged if
+they have the same code, use the same layouts, and call or name functions that are merged too. Names
+don't matter, so copies of different definitions can merge, and so can plain and recursive ones. In
+the output, a comment above each survivor lists what it stands for. From examples/units.gen:
 
     // best[Meters]
     // also best[Seconds]
@@ -32,7 +34,8 @@ above each survivor lists what it stands for. From examples/units.gen:
 Function types stay built in, as Option does. Two have the same layout if their parameters, in
 order, and their results do. So copies of `map` with the same layouts merge, whatever is passed to
 them. An anonymous function is part of the code around it, and is copied and merged only with that.
-The output renames a variable that could hide a function there.
+The output adds a number to a variable's name if it could hide a function that the same definition
+calls or names.
 
 ## The report
     Definition  Line  Size  Copies  Merged  Kept  Growth
@@ -107,8 +110,9 @@ values. Any of those can use up the computer's memory.
     fn main() { apply(apply(times(6)(7), to_text), print) }
 
 - **Types.** `fn(A, B) -> R` is allowed wherever a type is, except after `for` in a case. `fn(A)`
-  means `fn(A) -> Unit`, and `->` groups to the right. A function value takes one word, whatever it
-  captures, so a record can refer to itself through one. `==` and `!=` refuse it.
+  means `fn(A) -> Unit`, and messages and the output use the shorter form. `->` groups to the right.
+  A function value takes one word, whatever it captures, so a record can refer to itself through
+  one. `==` and `!=` refuse it.
 - **Named functions.** Any function's name is a value, whether it's plain, generic, open or built
   in. Type arguments are inferred from as much of the needed type as is known, so in
   `apply(1, show)` the `1` settles which `show` is meant, and that settles the result. Where that
@@ -135,7 +139,8 @@ values. Any of those can use up the computer's memory.
 - The name is spelled as messages spell it, and is never shortened: `Unit`,
   `Pair[Int, Option[Text]]`, `fn(Int, Text) -> Bool`, and `fn(Text)` without its `-> Unit`.
 - It's the name in the source, whatever was merged. So `log[Meters]` and `log[Seconds]` stay apart,
-  even if the two records merge.
+  even if the two records merge. For merging, `type_name[Int]()` is a call, and so isn't the same
+  code as `"Int"`.
 - `type_name[Int]` is a value of type `fn() -> Text`, and a variable hides it as it hides any
   function. If a program defines its own `type_name`, the name means that one everywhere.
 - For the limits, `type_name[Int]` has two names and is one copy. In the report, calling or naming
