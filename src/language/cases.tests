@@ -1,5 +1,7 @@
 // Tests the cases of open functions, from the source to what's printed.
+import random
 import server/scenarios
+import ../compiler { compile, printed_by }
 import ../main { expect_refusal, expect_to_print }
 
 test "a case for just one type argument is refused, even if main doesn't need it" with scenarios {
@@ -61,4 +63,31 @@ test "a case tells its type arguments apart by another open function" with scena
     """
 
   expect_to_print(source, "10 ft\n3 m\nhidden\n")
+}
+
+// Every type in the program below. Those that take no type arguments come first.
+const all_types: List<Text> = ["Unit", "Bool", "Int", "Text", "Early", "Late", "Option", "Pair"]
+
+// Whatever a case has in its brackets, it's used here for a drawn pair of types.
+test "a case never runs for a type that it wasn't written for" (seed: u32) {
+  var rng = random.new(seed)
+  written = ["A", "B"].map(own => if rng.chance(0.5) { "{own}" } else { all_types[rng.below(8)] })
+  used = List.filled_by(2, _ => all_types[rng.below(6)])
+  source = """
+    record Early \{} record Pair[Int, Late] \{} open fn name[Early]() -> Text
+    fn name for Pair[{written.join(", ")}]() -> Text \{ type_name[Pair[{written.join(", ")}]]() }
+    fn main() \{ print(name[Pair[{used.join(", ")}]]()) }
+    record Late \{}
+    """
+
+  program = compile(source) catch refusal {
+    position = written.find_where(name => all_types.has(name)) else fail refusal
+    column = "fn name for Pair[".size + 1 + written[..position].sum(name => name.size + 2)
+    expect refusal.describe("t", source)
+      == "t:2:{column}: `{written[position]}` is a type, but a case covers every type argument"
+    return
+  }
+
+  for position, name in written { expect name == used[position] or not all_types.has(name) }
+  expect printed_by(program) == ["Pair[{used.join(", ")}]"]
 }

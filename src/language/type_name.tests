@@ -1,6 +1,12 @@
 // Tests the built-in `type_name`, from the source to what's printed.
+import random { Rng }
 import server/scenarios { CommandResult }
+import ../census { Type }
+import ../compiler { compile, printed_by }
+import ../emitter
 import ../main { expect_refusal, expect_result, expect_to_print }
+import ../problem { Problem }
+import ../stamper { Limits }
 
 test "type_name spells a type as messages do, whatever its spacing" with scenarios {
   source = """
@@ -134,4 +140,39 @@ test "type_name is refused over a limit" with scenarios {
     """
 
   expect_refusal(`fn main() { print(type_name[Option[Int]]()) }`, stderr, "--max-names 2")
+}
+
+// Returns a type with exactly this many names. Most are in one argument, so that it's deep.
+fn deep_type(edit rng: Rng, name_count: Int) -> Type {
+  leaves = ["Unit", "Int", "Text", "Meters"]
+  if name_count == 1 { return census.named(leaves[rng.below(leaves.size)]) }
+
+  other_count = rng.below(min(3, name_count - 1))
+  var arguments = List.filled_by(other_count, _ => deep_type(edit rng, 1))
+  inner = deep_type(edit rng, name_count - 1 - other_count)
+  arguments.insert(rng.below(other_count + 1), inner)
+  name = if rng.chance(0.5) { "fn" } else { ["Option", "Pair", "Triple"][other_count] }
+  Type { name, arguments }
+}
+
+type NameCount = Int where 1 <= it <= 998  // With `type_name`, that's the most that can be allowed.
+
+test "type_name gives the whole name of any type, as a message spells it" (
+  seed: u32,
+  name_count: NameCount,
+) {
+  var rng = random.new(seed)
+  name = deep_type(edit rng, name_count).written()
+  records = "record Meters \{} record Pair[A, B] \{} record Triple[A, B, C] \{}"
+  source = """
+    {records}
+    fn log[T]() \{ print(type_name[T]()); print((type_name[T])()) }
+    fn main() \{ log[{name.replace(" ", "")}]() }
+    """
+
+  program = compile(source, Limits { max_names: name_count + 1 })
+  expect printed_by(program) == [name, name]
+  expect printed_by(compile(emitter.emit(program))) == [name, name]
+  expect compile("{records} fn f() -> {name} \{ true }") fails Problem { message, .. }
+    and message == "expected `{name}`, but this is `Bool`"
 }
