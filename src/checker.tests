@@ -55,10 +55,20 @@ test "types have to agree" {
   expect outcome("if let x = 1 \{}") == "expected an `Option`, but this is `Int`"
 }
 
+test "a missing else is blamed on the block before it, and an empty one on itself" {
+  (rest, column) = each(("", 25), (" else \{}", 36))
+  source = "fn f() -> Int \{ if true \{ 1 }{rest} }"
+  expect check(parser.parse(source)) fails Problem { at, message, .. }
+    and at + 1 == column
+    and message == "expected `Int`, but this is `Unit`"
+}
+
 test "calls and records have to be complete" {
   expect outcome("pair(1)") == "`pair` takes 2 arguments, not 1"
   expect outcome("print()") == "`print` takes 1 argument, not 0"
   expect outcome("pair[Int](1, 2)") == "`pair` takes 2 type arguments, not 1"
+  expect outcome("pair[Int](1)") == "`pair` takes 2 arguments, not 1"
+  expect outcome("print[Int]()") == "`print` takes 0 type arguments, not 1"
   expect outcome("Pair(second: 1, first: 2)")
     == "`Pair` needs the fields (first, second), in that order"
   expect outcome("Int()") == "`Int` isn't a record"

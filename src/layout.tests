@@ -27,6 +27,8 @@ test "a record can't contain itself, even through a generic one" {
       t:3:22: Knot contains Pair[Int, Knot]
       t:2:39: Pair[Int, Knot] contains Knot
     """
+  expect size_of("Knot", "record Box[T] \{ item: T } record Knot \{ inner: Box[Knot] }")
+    .contains("`Knot` contains itself")
   expect size_of("Knot", "record Knot \{ inner: Knot }").ends_with("Knot contains Knot")
 }
 

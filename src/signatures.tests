@@ -47,6 +47,12 @@ test "a type in a case's brackets is called one, even if it's repeated or has ar
     == "`Box` is a type, but a case covers every type argument"
 }
 
+test "a type in a case's brackets is found before other mistakes" {
+  is_a_type = "is a type, but a case covers every type argument"
+  expect refusal("record R \{} record R \{} fn f for Option[R]() \{}") == "`R` {is_a_type}"
+  expect refusal("fn f for Pair[Int, Missing[T]]() \{} fn (") == "`Missing` {is_a_type}"
+}
+
 test "a case can't multiply its open function's types past the limit" {
   parameters = List.filled_by(40, i => "T{i}").join(", ")
   open = "record Wide[{parameters}] \{} open fn f[T]() -> Wide[{"T, ".repeat(40)}]"

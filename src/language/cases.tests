@@ -91,3 +91,32 @@ test "a case never runs for a type that it wasn't written for" (seed: u32) {
   for position, name in written { expect name == used[position] or not all_types.has(name) }
   expect printed_by(program) == ["Pair[{used.join(", ")}]"]
 }
+
+test "a case for a type inside its type's brackets is refused" with scenarios {
+  source = """
+    record Box[T] \{ item: T }
+    open fn show[T](x: T) -> Text
+    fn show for Option[Box[T]](x: Option[Box[T]]) -> Text \{ "boxed" }
+    fn main() \{ print("unused") }
+    """
+
+  expect_refusal(source, "in.gen:3:20: `Box` is a type, but a case covers every type argument\n")
+}
+
+test "a missing case is refused, even in code that can't run" with scenarios {
+  source = """
+    open fn show[T](x: T) -> Text
+    fn show for Int(n: Int) -> Text \{ to_text(n) }
+    fn log[T](x: T) \{ print(show(x)) }
+    fn main() \{ log(1); if false \{ log(true) } }
+    """
+
+  stderr = """
+    in.gen:3:25: `show` has no case for `Bool`
+      in.gen:4:32: main needs log[Bool]
+      in.gen:3:25: log[Bool] needs show[Bool]
+
+    """
+
+  expect_refusal(source, stderr)
+}

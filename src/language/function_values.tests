@@ -1,6 +1,6 @@
 // Tests functions as values, from the source to what's printed.
 import server/scenarios { CommandResult, run_command }
-import ../main { expect_refusal, expect_to_print, with_source }
+import ../main { expect_refusal, expect_result, expect_to_print, with_source }
 
 test "named and anonymous functions are passed to a generic map" with scenarios {
   source = """
@@ -130,4 +130,32 @@ test "comparing functions is refused" with scenarios {
     `fn double(n: Int) -> Int { n * 2 } fn main() { if double == double { print("same") } }`,
     "in.gen:1:51: expected `Int` or `Bool` or `Text`, but this is `fn(Int) -> Int`\n",
   )
+}
+
+test "print and to_text are called and named beside a variable called print" with scenarios {
+  source = """
+    fn keep[T](print: T) -> T \{ print("kept"); print }
+    fn main() \{ keep(print)(to_text(keep(1))) }
+    """
+
+  stdout = """
+    // keep[fn(Text)]
+    fn keep_fn_Text(print_2: fn(Text)) -> fn(Text) \{
+      print("kept")
+      print_2
+    }
+
+    // keep[Int]
+    fn keep_Int(print: Int) -> Int \{
+      print("kept")
+      print
+    }
+
+    fn main() \{
+      keep_fn_Text(print)(to_text(keep_Int(1)))
+    }
+
+    """
+
+  expect_result(source, "build in.gen", CommandResult { stdout })
 }

@@ -176,3 +176,69 @@ test "type_name gives the whole name of any type, as a message spells it" (
   expect compile("{records} fn f() -> {name} \{ true }") fails Problem { message, .. }
     and message == "expected `{name}`, but this is `Bool`"
 }
+
+test "a record that's merged away can be named by a value of type_name" with scenarios {
+  source = """
+    record Meters \{ length: Int }
+    record Seconds \{ time: Int }
+    fn same[T](x: T) -> T \{ x }
+    fn main() \{
+      let name = type_name[Seconds]
+      if same(Meters(length: 1)).length < same(Seconds(time: 2)).time \{ print(name()) } else \{}
+      print(type_name[Meters]())
+    }
+    """
+
+  stdout = """
+    // Meters: 1 word
+    // also Seconds
+    record Meters \{ length: Int }
+
+    // same[Meters]
+    // also same[Seconds]
+    fn same_Meters(x: Meters) -> Meters \{
+      x
+    }
+
+    fn main() \{
+      let name: fn() -> Text = type_name_Seconds
+      if same_Meters(Meters(length: 1)).length < same_Meters(Meters(length: 2)).length \{
+        print(name())
+      }
+      print("Meters")
+    }
+
+    // type_name[Seconds]
+    fn type_name_Seconds() -> Text \{
+      "Seconds"
+    }
+
+    """
+
+  expect_result(source, "build in.gen", CommandResult { stdout })
+}
+
+test "type_name is a value wherever an expression can be" with scenarios {
+  value = "type_name[Int]"
+  place = each(
+    "Holder(f: {value}).f",
+    "fn() -> fn() -> Text \{ {value} }()",
+    "fn(f: fn() -> Text) -> fn() -> Text \{ f }({value})",
+    "if let f = some({value}) \{ f } else \{ other }",
+    "if let n = some(1) \{ {value} } else \{ other }",
+    "if let n = none[Int] \{ other } else \{ {value} }",
+    "if true \{ {value} } else \{ other }",
+    "if false \{ other } else \{ {value} }",
+    `if (type_name[Int])() == "Int" { fn() -> Text { "Int" } } else { other }`,
+    `{ var t = ""; while t != (type_name[Int])() { t = "Int" }; fn() -> Text { t } }`,
+    "\{ var f = other; while f() == other() \{ f = {value} }; f }",
+  )
+
+  source = """
+    record Holder \{ f: fn() -> Text }
+    fn other() -> Text \{ "other" }
+    fn main() \{ let name = {place}; print(name()) }
+    """
+
+  expect_to_print(source, "Int\n")
+}
