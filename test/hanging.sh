@@ -1,18 +1,16 @@
 #!/bin/sh
-# Checks that what a program prints is shown while $PROGRAM is still running it.
-set -eu
-status=0
+# Checks that what a program prints is shown while it is still running.
+. "$(dirname "$0")/helpers.sh"
+seconds=2
 
-# Stops in.gen after two seconds, and expects this in its output, both from a pipe and in a file.
+# Stops in.gen when its time is up, and expects this output, both from a pipe and in a file.
 expect_shown() {
-  timeout 2 "$PROGRAM" run in.gen | cat > piped &
-  code=0
-  timeout 2 "$PROGRAM" run in.gen > saved || code=$?
+  begin "$1"
+  stamp run in.gen | cat > piped &
+  expect_exit 124 stamp run in.gen
   wait
-  test "$code" = 124 || { echo "$1: it ended by itself, with $code"; status=1; }
-  for output in piped saved; do
-    test "$(cat $output)" = "$2" || { echo "$1: the $output output is missing"; status=1; }
-  done
+  expect_file piped "$2"
+  expect_file out "$2"
 }
 
 echo 'fn main() { print("started"); while true {} }' > in.gen
@@ -20,13 +18,7 @@ expect_shown 'an empty loop' started
 
 # R16 has 65,536 words, so a program that handles one takes very few steps in a second.
 library() {
-  echo 'record R0 { a: Int } fn r0() -> R0 { R0(a: 1) }'
-  awk 'BEGIN {
-    for (i = 1; i <= 16; i++) {
-      printf "record R%d { a: R%d, b: R%d }\n", i, i - 1, i - 1
-      printf "fn r%d() -> R%d { let r = r%d(); R%d(a: r, b: r) }\n", i, i, i - 1, i
-    }
-  }'
+  doubling_records 16 Int 1
   cat <<'END'
 fn long() -> Text { var t = "a"; var i = 0; while i < 23 { t = t ++ t; i = i + 1 }; t }
 fn tree(n: Int) { if n > 0 { tree(n - 1); tree(n - 1) } }
@@ -60,5 +52,3 @@ cat > in.gen <<'END'
 fn main() { var i = 1; while i <= 100000 { print(to_text(i)); i = i + 1 }; while true {} }
 END
 expect_shown 'a loop after many lines' "$(seq 100000)"
-
-exit $status
