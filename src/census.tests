@@ -1,7 +1,7 @@
 // A slow model of what main needs, which shares only the parser with the compiler. It infers
 // nothing, so every type argument and every variable's type has to be written, and a call of a
 // variable has to be written `(f)(x)`.
-import ./syntax { Declaration, Expression, Reference, TypeName }
+import ./syntax { Declaration, Expression, Reference, WrittenType }
 
 // A type, or a function with its type arguments. A function type is named `fn`, and its result is
 // its last argument.
@@ -31,7 +31,7 @@ pub fn Type.written(self) -> Text {
 
 pub fn Type.name_count(self) -> Int { 1 + @arguments.sum(argument => argument.name_count()) }
 
-fn resolve(written: TypeName, scope: Scope) -> Type {
+fn resolve(written: WrittenType, scope: Scope) -> Type {
   match written {
     :named(reference) => resolve_name(reference, scope)
     :function(_, parameters, result) =>
@@ -39,7 +39,7 @@ fn resolve(written: TypeName, scope: Scope) -> Type {
   }
 }
 
-fn resolve_result(written: TypeName?, scope: Scope) -> Type {
+fn resolve_result(written: WrittenType?, scope: Scope) -> Type {
   if written is some(result) { resolve(result, scope) } else { named("Unit") }
 }
 
@@ -95,7 +95,7 @@ pub fn needed_by(declarations: List<Declaration>, user: Type) -> List<Type> {
   declaration = declarations[position]
   var walk = Walk { declarations }, scope = copy bindings
   for member in declaration.members {
-    scope[member.name.text] = walk.need(resolve(member.type_name, bindings))
+    scope[member.name.text] = walk.need(resolve(member.written_type, bindings))
   }
 
   if declaration.form is :function(body) | :case_for(_, body) {
@@ -122,7 +122,7 @@ fn Walk.function(edit self, written: Reference, scope: Scope) -> Type {
   if is_type_name(@declarations, function) { return function_of([], named("Text")) }
   (position, bindings) = template(@declarations, function) else panic("no {function.written()}")
   declaration = @declarations[position]
-  parameters = declaration.members.map(member => resolve(member.type_name, bindings))
+  parameters = declaration.members.map(member => resolve(member.written_type, bindings))
   function_of(parameters, resolve_result(declaration.result, bindings))
 }
 
@@ -135,7 +135,7 @@ fn Walk.type_of(edit self, expression: Expression, scope: Scope) -> Type {
     :name(written) => scope.get(written.name.text) else @function(written, scope)
     :anonymous(parameters, result, body) => {
       var inner = copy scope
-      types = parameters.map(parameter => @need(resolve(parameter.type_name, scope)))
+      types = parameters.map(parameter => @need(resolve(parameter.written_type, scope)))
       for i, parameter in parameters { inner[parameter.name.text] = types[i] }
       _ = @type_of(body, inner)
       @need(function_of(types, resolve_result(result, scope)))
@@ -157,7 +157,7 @@ fn Walk.type_of(edit self, expression: Expression, scope: Scope) -> Type {
       (position, bindings) = template(@declarations, record) else panic("not a record")
       field = @declarations[position].members.first_where(member => member.name.text == name.text)
         else panic("there's no {name.text}")
-      resolve(field.type_name, bindings)
+      resolve(field.written_type, bindings)
     }
     :absent(item) => @option_of(resolve(item else panic("`none` has no type"), scope))
     :present(item) => @option_of(@type_of(item, scope))

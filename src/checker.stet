@@ -9,7 +9,7 @@ import ./generic {
 import ./problem { Problem }
 import ./scope { Scope }
 import ./signatures
-import ./syntax { Declaration, Expression, Member, Name, Operator, Reference, TypeName }
+import ./syntax { Declaration, Expression, Member, Name, Operator, Reference, WrittenType }
 
 type Checker {
   program: read Program,
@@ -52,7 +52,7 @@ fn unit(take code: Code) -> Typed { Typed { code, term: BuiltIn.unit.term() } }
 
 fn Checker.show(self, term: Term) -> Text { @program.show(term, @function.type_parameters) }
 
-fn Checker.resolve(self, written: TypeName) -> Term {
+fn Checker.resolve(self, written: WrittenType) -> Term {
   signatures.resolve(@program, written, @function)
 }
 
@@ -146,7 +146,7 @@ fn Checker.infer_form(edit self, expression: Expression, hint: Term) -> Typed {
     }
     :block(statements) => @block(statements, hint)
     :declare(name, is_var, written, value) => {
-      typed = @check(value, written.map(type_name => @resolve(type_name)) else :unknown)
+      typed = @check(value, written.map(each => @resolve(each)) else :unknown)
       unit(:declare(@add_variable(name, typed.term, is_var), take typed.code))
     }
     :assign(name, value) => {
@@ -205,7 +205,7 @@ fn Checker.operate(edit self, operator: Operator, operands: [Expression]) -> Typ
   (allowed, gives) = operator_types(operator)
   first = @check(operands[0], if allowed is [only] { only.term() } else { :unknown })
   if not allowed.any(built_in => built_in.term() == first.term) {
-    names = allowed.map(built_in => "`{built_in.type_name}`").join(" or ")
+    names = allowed.map(built_in => "`{built_in.spelling}`").join(" or ")
     fail @mismatch(operands[0].at, names, first.term)
   }
 
@@ -253,11 +253,11 @@ fn Checker.anonymous(
   edit self,
   at: Size,
   parameters: [Member],
-  result: TypeName?,
+  result: WrittenType?,
   body: Expression,
 ) -> Typed {
   signatures.check_distinct(parameters.map(parameter => parameter.name))
-  takes = parameters.map(parameter => @resolve(parameter.type_name))
+  takes = parameters.map(parameter => @resolve(parameter.written_type))
   gives = signatures.resolve_result(@program, result, @function)
   term = generic.function_of(takes, gives)
   function_type = @add_use(at, term)

@@ -70,7 +70,7 @@ pub type Code =
   | assign(variable: UseId, value: Code)
 
 // These are the first definitions of every program, in this order.
-pub table BuiltIn | type_name: Str {
+pub table BuiltIn | spelling: Str {
   unit            | "Unit"
   bool            | "Bool"
   int             | "Int"

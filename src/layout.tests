@@ -3,9 +3,9 @@ import ./parser
 import ./stamper
 
 // Returns the size of a type, or why it has none.
-fn size_of(type_name: Str, records: Str = "") -> Text {
+fn size_of(written: Str, records: Str = "") -> Text {
   source = """
-    fn main() \{ let a = none[{type_name}] }
+    fn main() \{ let a = none[{written}] }
     record Pair[A, B] \{ first: A, second: B }
     {records}
     """

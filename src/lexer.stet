@@ -3,7 +3,7 @@ import scan
 import ./problem { Problem }
 
 // A keyword is a symbol. A type's name begins with a capital, and any other name doesn't.
-pub type Kind = name | type_name | number | text | symbol | end
+pub type Kind = name | capitalized | number | text | symbol | end
 
 // For a text literal, `text` is its value, with the escapes decoded.
 pub data Token { kind: Kind, text: Text, at: Size, starts_line: Bool }
@@ -65,7 +65,7 @@ fn read_token(edit input: scan.Scanner) -> (Kind, Text) {
 
   word: Text = input.eat_while(word_bytes)
   if first is '0'..='9' { return (:number, word) }
-  if first is 'A'..='Z' { return (:type_name, word) }
+  if first is 'A'..='Z' { return (:capitalized, word) }
   if keywords.has(word) { return (:symbol, word) }
   if not word.is_empty() { return (:name, word) }
 

@@ -4,7 +4,8 @@ fn summary(source: Str) -> Text {
 
 expect summary("") == "end()"
 
-expect summary("if iffy Box 12 // gone") == "symbol(if) name(iffy) type_name(Box) number(12) end()"
+expect summary("if iffy Box 12 // gone")
+  == "symbol(if) name(iffy) capitalized(Box) number(12) end()"
 
 expect summary("a<=-b+++c")
   == "name(a) symbol(<=) symbol(-) name(b) symbol(++) symbol(+) name(c) end()"

@@ -2,7 +2,7 @@
 import ./lexer { Kind, Token }
 import ./problem { Problem }
 import ./syntax {
-  Declaration, Expression, Form, Member, Name, Operator, Reference, TypeName, max_nesting,
+  Declaration, Expression, Form, Member, Name, Operator, Reference, WrittenType, max_nesting,
 }
 
 type Parser { tokens: List<Token>, next: Size = 0 }
@@ -41,7 +41,7 @@ fn Parser.expected(self, what: Str) -> Problem {
   found: Text = match token.kind {
     :end => "the end of the file"
     :text => "a text"
-    :name | :type_name | :number | :symbol => "`{token.text}`"
+    :name | :capitalized | :number | :symbol => "`{token.text}`"
   }
 
   Problem { at: token.at, message: "expected {what}, but found {found}" }
@@ -66,7 +66,7 @@ fn Parser.has_item(edit self, count: Int, close: Str) -> Bool {
 
 fn Parser.declaration(edit self) -> Declaration {
   if @eat("record") {
-    name = @name(:type_name)
+    name = @name(:capitalized)
     type_parameters = @type_parameters()
     members = @members("\{", "}")
     return Declaration { name, type_parameters, members, result: none, form: :record }
@@ -78,7 +78,7 @@ fn Parser.declaration(edit self) -> Declaration {
   }
 
   name = @name()
-  target: Name? = if not is_open and @eat("for") { @name(:type_name) } else { none }
+  target: Name? = if not is_open and @eat("for") { @name(:capitalized) } else { none }
   type_parameters = @type_parameters(is_case: target is not none)
   members = @members("(", ")")
   result = @result()
@@ -87,8 +87,8 @@ fn Parser.declaration(edit self) -> Declaration {
   }
 
   body = @block()
-  form: syntax.DeclarationForm = if target is some(type_name) {
-    :case_for(type_name, body)
+  form: syntax.DeclarationForm = if target is some(case_type) {
+    :case_for(case_type, body)
   } else {
     :function(body)
   }
@@ -100,7 +100,7 @@ fn Parser.type_parameters(edit self, is_case: Bool = false) -> List<Name> {
   var names = List<Name>()
   if @eat("[") {
     while @has_item(names.size, "]") {
-      name = @name(:type_name)
+      name = @name(:capitalized)
 
       // Only a type takes arguments, as in a case for `Option[Box[T]]`.
       if is_case and @sees("[") { fail problem.type_in_case(name) }
@@ -117,33 +117,33 @@ fn Parser.members(edit self, open: Str, close: Str) -> List<Member> {
   while @has_item(members.size, close) {
     name = @name()
     @skip(":")
-    members.push(Member { name, type_name: @type_name() })
+    members.push(Member { name, written_type: @written_type() })
   }
 
   members
 }
 
-fn Parser.result(edit self) -> TypeName? {
-  if @eat("->") { @type_name() } else { none }
+fn Parser.result(edit self) -> WrittenType? {
+  if @eat("->") { @written_type() } else { none }
 }
 
-fn Parser.type_name(edit self) -> TypeName {
+fn Parser.written_type(edit self) -> WrittenType {
   max_depth max_nesting
 
   at = @peek().at
-  if not @eat("fn") { return :named(@reference(:type_name)) }
+  if not @eat("fn") { return :named(@reference(:capitalized)) }
   @skip("(")
-  var parameters = List<TypeName>()
-  while @has_item(parameters.size, ")") { parameters.push(@type_name()) }
+  var parameters = List<WrittenType>()
+  while @has_item(parameters.size, ")") { parameters.push(@written_type()) }
   :function(at, parameters, @result())
 }
 
 fn Parser.reference(edit self, kind: Kind) -> Reference {
   name = @name(kind)
-  var arguments = List<TypeName>()
+  var arguments = List<WrittenType>()
   if @continues_with("[") {
     @skip("[")
-    while @has_item(arguments.size, "]") { arguments.push(@type_name()) }
+    while @has_item(arguments.size, "]") { arguments.push(@written_type()) }
   }
 
   Reference { name, arguments }
@@ -168,9 +168,9 @@ fn Parser.statement(edit self) -> Expression {
   is_var = @eat("var")
   if is_var or @eat("let") {
     name = @name()
-    type_name: TypeName? = if @eat(":") { @type_name() } else { none }
+    written_type: WrittenType? = if @eat(":") { @written_type() } else { none }
     @skip("=")
-    return Expression { at, form: :declare(name, is_var, type_name, @expression()) }
+    return Expression { at, form: :declare(name, is_var, written_type, @expression()) }
   }
 
   expression = @expression()
@@ -240,7 +240,7 @@ fn Parser.primary(edit self) -> Form {
       :literal(:text(token.text))
     }
     :name => @name_or_call()
-    :type_name => @construction()
+    :capitalized => @construction()
     :symbol | :end => @keyword_or_bracket()
   }
 }
@@ -258,7 +258,7 @@ fn Parser.arguments(edit self) -> List<Expression> {
 }
 
 fn Parser.construction(edit self) -> Form {
-  record = @reference(:type_name)
+  record = @reference(:capitalized)
   @skip("(")
   var fields = List<Name>(), values = List<Expression>()
   while @has_item(fields.size, ")") {
@@ -290,7 +290,7 @@ fn Parser.keyword_or_bracket(edit self) -> Form {
 
   if not @eat("none") { fail @expected("an expression") }
   if not @eat("[") { return :absent(none) }
-  item_type = @type_name()
+  item_type = @written_type()
   @skip("]")
   :absent(item_type)
 }

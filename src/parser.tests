@@ -64,7 +64,7 @@ test "each kind of declaration is read" {
     """)
 
   expect declarations.map(each => each.type_parameters.size) == [2, 1, 2, 0]
-  expect declarations[0].members[1].type_name is :named(option)
+  expect declarations[0].members[1].written_type is :named(option)
     and option.arguments is [:named(item)]
     and item.name.text == "B"
   expect declarations[1].form is :open_function

@@ -34,7 +34,7 @@ pub fn interpret(source: Str) -> List<Text> {
   interpreter.printed
 }
 
-fn type_name(value: Value) -> Text {
+fn name_of_type(value: Value) -> Text {
   match value {
     :unit => "Unit"
     :int(_) => "Int"
@@ -100,7 +100,7 @@ fn Interpreter.look_up(self, written: Reference, variables: [(Text, Value)]) -> 
 }
 
 fn case_name(function: Type, arguments: [Value]) -> Text {
-  if function.arguments is [written] { written.name } else { type_name(arguments[0]) }
+  if function.arguments is [written] { written.name } else { name_of_type(arguments[0]) }
 }
 
 fn types_in(declarations: [Declaration], function: Type) -> Scope {

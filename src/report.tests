@@ -163,7 +163,7 @@ fn function_names(declarations: [Declaration]) -> Set<Text> {
 fn nodes_in_function(parameters: [Member], body: Expression, functions: Set<Text>) -> Int {
   var visible = copy functions
   for parameter in parameters {
-    if parameter.type_name is :function(_, _, _) { _ = visible.swap_remove(parameter.name.text) }
+    if parameter.written_type is :function(_, _, _) { _ = visible.swap_remove(parameter.name.text) }
   }
 
   parameters.size + nodes_in([body], visible)

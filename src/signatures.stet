@@ -1,7 +1,7 @@
 // Turns declarations into definitions, with every name resolved. It doesn't look inside bodies.
 import ./generic { BuiltIn, Definition, DefinitionId, Program, Term, Use }
 import ./problem { Problem }
-import ./syntax { Declaration, Name, Reference, TypeName }
+import ./syntax { Declaration, Name, Reference, WrittenType }
 
 pub fn id_of_declaration(position: Size) -> DefinitionId { BuiltIn.all.size + position }
 
@@ -10,7 +10,7 @@ pub fn declare(declarations: [Declaration]) -> Program {
 
   var program = Program {}
   for built_in in BuiltIn.all {
-    program.ids[built_in.type_name] = program.definitions.size
+    program.ids[built_in.spelling] = program.definitions.size
     program.definitions.push(built_in_definition(built_in))
   }
 
@@ -35,7 +35,7 @@ pub fn declare(declarations: [Declaration]) -> Program {
 // A case's parameters can't hide types, or one for every Option could be written `Option[Int]`.
 fn check_case_parameters(declarations: [Declaration]) {
   var types = Set<Text>()
-  for built_in in BuiltIn.all { types.add(built_in.type_name) }
+  for built_in in BuiltIn.all { types.add(built_in.spelling) }
   for declaration in declarations {
     if declaration.form is :record { types.add(declaration.name.text) }
   }
@@ -51,7 +51,7 @@ fn check_case_parameters(declarations: [Declaration]) {
 fn built_in_definition(built_in: BuiltIn) -> Definition {
   Definition {
     at: 0,
-    name: built_in.type_name,
+    name: built_in.spelling,
     type_parameters: if built_in is :option { ["T"] } else { [] },
     member_count: 0,
     positions: Map(),
@@ -129,8 +129,8 @@ fn add_name(edit program: Program, declaration: Declaration) {
 fn signature(program: Program, declaration: Declaration, definition: Definition) -> List<Use> {
   var uses = List<Use>()
   for member in declaration.members {
-    term = resolve(program, member.type_name, definition)
-    uses.push(Use { at: member.type_name.at(), term, name: member.name.text })
+    term = resolve(program, member.written_type, definition)
+    uses.push(Use { at: member.written_type.at(), term, name: member.name.text })
   }
 
   if declaration.result is some(written) {
@@ -157,7 +157,7 @@ pub fn wrong_count(name: Name, noun: Str, wanted: Size, given: Size) -> Problem 
 }
 
 // Resolves a type that's written inside `owner`, whose type parameters are in scope.
-pub fn resolve(program: Program, written: TypeName, owner: Definition) -> Term {
+pub fn resolve(program: Program, written: WrittenType, owner: Definition) -> Term {
   match written {
     :named(reference) => resolve_name(program, reference, owner)
     :function(_, parameters, result) => generic.function_of(
@@ -167,7 +167,7 @@ pub fn resolve(program: Program, written: TypeName, owner: Definition) -> Term {
   }
 }
 
-pub fn resolve_result(program: Program, written: TypeName?, owner: Definition) -> Term {
+pub fn resolve_result(program: Program, written: WrittenType?, owner: Definition) -> Term {
   if written is some(result) { resolve(program, result, owner) } else { BuiltIn.unit.term() }
 }
 

@@ -6,13 +6,13 @@ pub const max_nesting = 1000
 pub data Name { at: Size, text: Text }
 
 // The name of a type or a function, with whatever type arguments are written after it.
-pub data Reference { name: Name, arguments: List<TypeName> }
+pub data Reference { name: Name, arguments: List<WrittenType> }
 
-pub type TypeName =
+pub type WrittenType =
   | named(Reference)
-  | function(at: Size, parameters: List<TypeName>, result: TypeName?)
+  | function(at: Size, parameters: List<WrittenType>, result: WrittenType?)
 
-pub fn TypeName.at(self) -> Size {
+pub fn WrittenType.at(self) -> Size {
   match self {
     :named(reference) => reference.name.at
     :function(at, _, _) => at
@@ -20,13 +20,13 @@ pub fn TypeName.at(self) -> Size {
 }
 
 // A record's field or a function's parameter.
-pub data Member { name: Name, type_name: TypeName }
+pub data Member { name: Name, written_type: WrittenType }
 
 pub data Declaration {
   name: Name,
   type_parameters: List<Name>,
   members: List<Member>,
-  result: TypeName?,
+  result: WrittenType?,
   form: DeclarationForm,
 }
 
@@ -41,19 +41,19 @@ pub data Expression { at: Size, form: Form }
 pub type Form =
   | literal(Literal)
   | name(Reference)  // Of a variable or a function.
-  | anonymous(parameters: List<Member>, result: TypeName?, body: Expression)
+  | anonymous(parameters: List<Member>, result: WrittenType?, body: Expression)
   | call(function: Reference, arguments: List<Expression>)
   | call_value(function: Expression, arguments: List<Expression>)
   | construct(record: Reference, fields: List<Name>, values: List<Expression>)
   | field(record: Expression, field: Name)
-  | absent(item_type: TypeName?)
+  | absent(item_type: WrittenType?)
   | present(Expression)
   | operate(Operator, operands: List<Expression>)
   | branch(condition: Expression, then: Expression, otherwise: Expression)
   | unwrap(Name, option: Expression, then: Expression, otherwise: Expression)
   | repeat(condition: Expression, body: Expression)
   | block(List<Expression>)
-  | declare(Name, is_var: Bool, TypeName?, value: Expression)
+  | declare(Name, is_var: Bool, WrittenType?, value: Expression)
   | assign(Name, value: Expression)
 
 pub type Literal = int(Int) | bool(Bool) | text(Text)
