@@ -4,11 +4,11 @@ import ./refinement { Node }
 
 // Each node has a survivor, which has its label, and whose links have the same survivors as its
 // own.
-pub spec fn is_sound(nodes: [Node], survivors: [Size]) -> Bool {
+pub spec fn is_sound<L: Equal>(nodes: [Node<L>], survivors: [Size]) -> Bool {
   survivors.size == nodes.size and every id in 0..nodes.size { can_stand_in(nodes, survivors, id) }
 }
 
-spec fn can_stand_in(nodes: [Node], survivors: [Size], id: Int) -> Bool {
+spec fn can_stand_in<L: Equal>(nodes: [Node<L>], survivors: [Size], id: Int) -> Bool {
   if not (0 <= id < nodes.size == survivors.size and survivors[id] < nodes.size) { return false }
   own = nodes[id]
   other = nodes[survivors[id]]
@@ -23,15 +23,15 @@ spec fn can_stand_in(nodes: [Node], survivors: [Size], id: Int) -> Bool {
 }
 
 // Returns the label that's reached by taking the link at each position in the path, in turn.
-pub spec fn label_along(nodes: [Node], start: Int, path: [Size]) -> Int? {
+pub spec fn label_along<L: Equal>(nodes: [Node<L>], start: Int, path: [Size]) -> L? {
   node = try nodes.get(start)
   if path.size == 0 { return node.label }
   label_along(nodes, try node.links.get(path[0]), path[1..])
 }
 
 // However far you follow the calls and fields of two merged nodes, you never find a difference.
-pub proof fn merged_nodes_never_differ(
-  nodes: [Node],
+pub proof fn merged_nodes_never_differ<L: Equal>(
+  nodes: [Node<L>],
   survivors: [Size],
   a: Size,
   b: Size,
@@ -52,7 +52,7 @@ pub proof fn merged_nodes_never_differ(
   }
 }
 
-fn passes_check(nodes: [Node], survivors: [Size]) -> Bool {
+fn passes_check<L: Equal>(nodes: [Node<L>], survivors: [Size]) -> Bool {
   claim result == is_sound(nodes, survivors)
 
   if survivors.size != nodes.size { return false }
@@ -63,7 +63,7 @@ fn passes_check(nodes: [Node], survivors: [Size]) -> Bool {
   true
 }
 
-fn node_passes(nodes: [Node], survivors: [Size], id: Size) -> Bool {
+fn node_passes<L: Equal>(nodes: [Node<L>], survivors: [Size], id: Size) -> Bool {
   require id < nodes.size, survivors.size == nodes.size
   claim result == can_stand_in(nodes, survivors, id)
 
@@ -83,7 +83,7 @@ fn node_passes(nodes: [Node], survivors: [Size], id: Size) -> Bool {
 
 // Returns each node's survivor, which is the member of its class that comes first in `preference`.
 // That has to list every node.
-pub fn fold(nodes: [Node], preference: [Size]) -> List<Size> {
+pub fn fold<L: Key + Copy + Owned>(nodes: [Node<L>], preference: [Size]) -> List<Size> {
   claim is_sound(nodes, result)
   claim if preference.first() is some(favorite) { result.get(favorite) == favorite }
 

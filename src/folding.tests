@@ -1,6 +1,6 @@
-fn node(label: Int, links: [Size] = []) -> Node { Node { label, links } }
+fn node(label: Int, links: [Size] = []) -> Node<Int> { Node { label, links } }
 fn in_order(count: Size) -> List<Size> { List.filled_by(count, id => Size(id)) }
-fn fold_in_order(nodes: [Node]) -> List<Size> { fold(nodes, in_order(nodes.size)) }
+fn fold_in_order(nodes: [Node<Int>]) -> List<Size> { fold(nodes, in_order(nodes.size)) }
 
 expect fold_in_order([]).is_empty()
 expect fold([node(1), node(1), node(2)], [2, 1, 0]) == [1, 1, 2]
@@ -21,7 +21,7 @@ test "the check refuses a wrong answer" {
 }
 
 // The slow way: suppose that every pair is alike, and strike pairs out until nothing changes.
-fn alike_pairs(nodes: [Node]) -> List<List<Bool>> {
+fn alike_pairs(nodes: [Node<Int>]) -> List<List<Bool>> {
   var alike = nodes.map(a => nodes.map(b => a.label == b.label and a.links.size == b.links.size))
   var has_changed = true
   while has_changed {

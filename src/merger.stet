@@ -1,19 +1,24 @@
 // Merges the instances that have the same code and layouts, and call the same functions.
 import ./catalog { Catalog }
-import ./concrete { Instance, InstanceId, Program }
+import ./concrete { CombinationId, Instance, InstanceId, Program }
 import ./folding
 import ./generic { BuiltIn, Code, Definition }
 import ./refinement { Node }
 
 // All that matters about a definition, apart from what its uses stand for. Names don't.
-type Label =
+type Shape =
   | built_in(BuiltIn)
   | record
   | function(parameter_count: Size, Code)
   | open_function
   | type_name
 
-fn label_of(definition: Definition) -> Label {
+// All that matters about an instance, apart from its links. The shape is numbered, so that its code
+// is only compared once. Each copy of `type_name` gives its own text, so there the combination
+// matters too.
+type Label { shape: Size, combination: CombinationId? }
+
+fn shape_of(definition: Definition) -> Shape {
   match definition.form {
     :built_in(built_in) => :built_in(built_in)
     :record => :record
@@ -51,7 +56,7 @@ fn number<K: Key + Copy + Owned>(keys: [K]) -> List<Size> {
   numbers
 }
 
-fn nodes_of(program: Program) -> List<Node> {
+fn nodes_of(program: Program) -> List<Node<Label>> {
   claim result.size == program.instances.size
   claim every id, node in result { node.links == program.instances[id].links }
   claim every i, a in program.instances {
@@ -60,16 +65,19 @@ fn nodes_of(program: Program) -> List<Node> {
     }
   }
 
-  labels = number(program.definitions.map(definition => label_of(definition)))
+  shapes = number(program.definitions.map(definition => shape_of(definition)))
   program.instances.map(instance => Node {
-    // Each copy of `type_name` has its own text, so it gets a label that nothing else has.
-    label: if program.definitions[instance.definition].form is :type_name {
-      -1 - instance.combination
-    } else {
-      labels[instance.definition]
-    },
+    label: label_of(instance, program.definitions, shapes),
     links: instance.links,
   })
+}
+
+fn label_of(instance: Instance, definitions: [Definition], shapes: [Size]) -> Label {
+  is_type_name = definitions[instance.definition].form is :type_name
+  Label {
+    shape: shapes[instance.definition],
+    combination: if is_type_name { instance.combination } else { none },
+  }
 }
 
 spec fn are_copies_of_same_code(definitions: [Definition], a: Instance, b: Instance) -> Bool {

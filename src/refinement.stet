@@ -3,7 +3,7 @@
 // evidence, which is how two recursive functions can end up together.
 
 // Links are positions in the list of nodes, and their order matters.
-pub data Node { label: Int, links: List<Size> }
+pub data Node<L> { label: L, links: List<Size> }
 
 type Partition {
   class_of: List<Size> = [],
@@ -12,7 +12,7 @@ type Partition {
 }
 
 // Returns a class number for each node.
-pub fn classes(nodes: [Node]) -> List<Size> {
+pub fn classes<L: Key + Copy + Owned>(nodes: [Node<L>]) -> List<Size> {
   var incoming = List.filled(nodes.size, List<(Size, Size)>())
   for source, node in nodes {
     for position, target in node.links { incoming[target].push((source, position)) }
@@ -37,8 +37,8 @@ pub fn classes(nodes: [Node]) -> List<Size> {
   partition.class_of
 }
 
-fn by_label(nodes: [Node]) -> Partition {
-  var groups = Map<(Int, Size), Set<Size>>()
+fn by_label<L: Key + Copy + Owned>(nodes: [Node<L>]) -> Partition {
+  var groups = Map<(L, Size), Set<Size>>()
   for id, node in nodes {
     groups.get_or_insert((node.label, node.links.size), Set()).add(id)
   }
