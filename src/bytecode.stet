@@ -263,18 +263,19 @@ fn Builder.anonymous(edit self, parameters: [UseId], body: Code) {
   @emit(:make_closure(@add_inner(function), Frozen.of(captures)))
 }
 
-fn Builder.branch(edit self, condition: Code, then: Code, otherwise: Code) {
+fn Builder.branch(edit self, condition: Code, then: Code, otherwise: read Code?) {
   @lower(condition)
   test = @gap()
   @fill(test, :jump_unless(@alternatives(then, otherwise)))
 }
 
-// Lowers both arms of an `if`, and returns where the second begins.
-fn Builder.alternatives(edit self, then: Code, otherwise: Code) -> Size {
+// Lowers the arms of an `if`, and returns where to go when the first is skipped.
+fn Builder.alternatives(edit self, then: Code, otherwise: read Code?) -> Size {
   @lower(then)
+  arm = otherwise else return @here()
   exit = @gap()
   second = @here()
-  @lower(otherwise)
+  @lower(arm)
   @fill(exit, :jump(@here()))
   second
 }

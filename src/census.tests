@@ -172,13 +172,13 @@ fn Walk.type_of(edit self, expression: Expression, scope: Scope) -> Type {
     :branch(condition, then, otherwise) => {
       _ = @type_of(condition, scope)
       _ = @type_of(then, scope)
-      @type_of(otherwise, scope)
+      if otherwise is some(arm) { @type_of(arm, scope) } else { named("Unit") }
     }
     :unwrap(name, option, then, otherwise) => {
       var inner = copy scope
       inner[name.text] = @need(@type_of(option, scope).arguments[0])
       _ = @type_of(then, inner)
-      @type_of(otherwise, scope)
+      if otherwise is some(arm) { @type_of(arm, scope) } else { named("Unit") }
     }
     :repeat(condition, body) => {
       _ = @type_of(condition, scope)

@@ -79,11 +79,12 @@ fn no_variable(at: Size, name: Str) -> Problem {
 // If `wanted` is only partly known, comparing the answer with it is left to whoever asked for it.
 fn Checker.check(edit self, expression: Expression, wanted: Term) -> Typed {
   typed = @infer(expression, wanted)
-  if wanted.is_known() and wanted != typed.term {
-    fail @mismatch(expression.at, "`{@show(wanted)}`", typed.term)
-  }
-
+  @check_type(expression.at, wanted, typed.term)
   typed
+}
+
+fn Checker.check_type(self, at: Size, wanted: Term, found: Term) {
+  if wanted.is_known() and wanted != found { fail @mismatch(at, "`{@show(wanted)}`", found) }
 }
 
 // Here `hint` only fills in what the expression leaves open.
@@ -124,22 +125,8 @@ fn Checker.infer_form(edit self, expression: Expression, hint: Term) -> Typed {
       Typed { code: :present(@add_use(at, item.term), take item.code), term }
     }
     :operate(operator, operands) => @operate(operator, operands)
-    :branch(condition, then, otherwise) => {
-      test = @check(condition, BuiltIn.bool.term())
-      yes = @check(then, hint)
-      no = @check(otherwise, yes.term)
-      Typed { code: :branch(take test.code, take yes.code, take no.code), term: no.term }
-    }
-    :unwrap(name, subject, then, otherwise) => {
-      option = @check(subject, :unknown)
-      item = item_of(option.term) else fail @mismatch(subject.at, "an `Option`", option.term)
-      outer_size = @scope.size()
-      id = @add_variable(name, item, is_var: false)
-      yes = @check(then, hint)
-      @scope.truncate(outer_size)
-      no = @check(otherwise, yes.term)
-      Typed { code: :unwrap(id, take option.code, take yes.code, take no.code), term: no.term }
-    }
+    :branch(condition, then, otherwise) => @conditional(none, condition, then, otherwise, hint)
+    :unwrap(name, option, then, otherwise) => @conditional(name, option, then, otherwise, hint)
     :repeat(condition, body) => {
       test = @check(condition, BuiltIn.bool.term())
       unit(:repeat(take test.code, @check(body, BuiltIn.unit.term()).code))
@@ -173,6 +160,41 @@ fn arguments_of(term: Term, built_in: BuiltIn) -> List<Term>? {
 }
 
 fn item_of(option: Term) -> Term? { (try arguments_of(option, :option))[0] }
+
+// Checks an `if`, or with a binding an `if let`.
+fn Checker.conditional(
+  edit self,
+  binding: read Name?,
+  subject: Expression,
+  then: Expression,
+  otherwise: Expression?,
+  hint: Term,
+) -> Typed {
+  test = @check(subject, if binding is none { BuiltIn.bool.term() } else { :unknown })
+  outer_size = @scope.size()
+  variable = binding.map(name => {
+    item = item_of(test.term) else fail @mismatch(subject.at, "an `Option`", test.term)
+    @add_variable(name, item, is_var: false)
+  })
+
+  yes = @check(then, hint)
+  @scope.truncate(outer_size)
+  no = @otherwise(otherwise, then.at, yes.term)
+  code: Code = if variable is some(id) {
+    :unwrap(id, take test.code, take yes.code, no)
+  } else {
+    :branch(take test.code, take yes.code, no)
+  }
+
+  Typed { code, term: take yes.term }
+}
+
+// An empty `else` is the same as a missing one, so no later pass sees it. Either gives the Unit.
+fn Checker.otherwise(edit self, written: Expression?, then_at: Size, wanted: Term) -> Code? {
+  if written is some(arm) and arm.form is not :block([]) { return @check(arm, wanted).code }
+  @check_type(written?.at else then_at, wanted, BuiltIn.unit.term())
+  none
+}
 
 fn Checker.block(edit self, statements: [Expression], hint: Term) -> Typed {
   outer_size = @scope.size()

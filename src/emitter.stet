@@ -209,9 +209,9 @@ fn Writer.operation(edit self, operator: Operator, operands: [Code]) {
   @after(" {operator.symbol} ", operands[1], operator.precedence + 1)
 }
 
-fn Writer.arms(edit self, then: Code, otherwise: Code) {
+fn Writer.arms(edit self, then: Code, otherwise: Code?) {
   @after(" ", then)
-  if otherwise != :block([]) { @after(" else ", otherwise) }
+  if otherwise is some(arm) { @after(" else ", arm) }
 }
 
 fn Writer.block(edit self, statements: [Code]) {

@@ -62,8 +62,8 @@ pub type Code =
   | absent(item_type: UseId)
   | present(item_type: UseId, item: Code)
   | operate(Operator, operands: List<Code>)
-  | branch(condition: Code, then: Code, otherwise: Code)
-  | unwrap(variable: UseId, option: Code, then: Code, otherwise: Code)
+  | branch(condition: Code, then: Code, otherwise: Code?)
+  | unwrap(variable: UseId, option: Code, then: Code, otherwise: Code?)
   | repeat(condition: Code, body: Code)
   | block(List<Code>)
   | declare(variable: UseId, value: Code)

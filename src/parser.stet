@@ -302,7 +302,7 @@ fn Parser.parenthesized(edit self) -> Expression {
   inner
 }
 
-// Reads what follows `if`. A missing `else` is an empty block.
+// Reads what follows `if`.
 fn Parser.conditional(edit self) -> Form {
   max_depth max_nesting
 
@@ -310,7 +310,7 @@ fn Parser.conditional(edit self) -> Form {
   if binding is not none { @skip("=") }
   subject = @expression()
   then = @block()
-  var otherwise = Expression { at: then.at, form: :block([]) }
+  var otherwise: Expression? = none
   if @eat("else") {
     at = @peek().at
     otherwise = if @eat("if") { Expression { at, form: @conditional() } } else { @block() }

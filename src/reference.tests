@@ -150,11 +150,12 @@ fn Interpreter.evaluate(edit self, expression: Expression, edit variables: Varia
     }
     :branch(condition, then, otherwise) => {
       is_true = @evaluate(condition, edit variables) == :bool(true)
-      @evaluate(if is_true { then } else { otherwise }, edit variables)
+      if is_true { return @evaluate(then, edit variables) }
+      @evaluate(otherwise else return :unit, edit variables)
     }
     :unwrap(name, option, then, otherwise) => {
       subject = @evaluate(option, edit variables)
-      :option([item]) = subject else return @evaluate(otherwise, edit variables)
+      :option([item]) = subject else return @evaluate(otherwise else return :unit, edit variables)
       variables.push((name.text, item))
       value = @evaluate(then, edit variables)
       _ = variables.pop()

@@ -27,8 +27,7 @@ fn expression_count(code: Code) -> Int {
     :call_value(_, function, arguments) =>
       expression_count(function) + arguments.sum(argument => expression_count(argument))
     :branch(subject, then, otherwise) | :unwrap(_, subject, then, otherwise) => {
-      // A missing `else` is an empty block, and the output leaves out one that's written.
-      else_count = if otherwise is :block([]) { 0 } else { expression_count(otherwise) }
+      else_count = if otherwise is some(arm) { expression_count(arm) } else { 0 }
       expression_count(subject) + expression_count(then) + else_count
     }
     :repeat(condition, body) => expression_count(condition) + expression_count(body)

@@ -194,8 +194,10 @@ fn nodes_below(expression: Expression, functions: Set<Text>) -> Int {
     :call_value(x, xs) => nodes_in([x], functions) + nodes_in(xs, functions)
     :construct(_, _, values) => nodes_in(values, functions)
     :repeat(x, y) => nodes_in([x, y], functions)
-    :branch(x, y, z) | :unwrap(_, x, y, z) =>
-      nodes_in(if z.form is :block([]) { [x, y] } else { [x, y, z] }, functions)
+    :branch(x, y, z) | :unwrap(_, x, y, z) => nodes_in(
+      if z is some(w) and w.form is not :block([]) { [x, y, w] } else { [x, y] },
+      functions,
+    )
   }
 }
 

@@ -49,8 +49,8 @@ pub type Form =
   | absent(item_type: WrittenType?)
   | present(Expression)
   | operate(Operator, operands: List<Expression>)
-  | branch(condition: Expression, then: Expression, otherwise: Expression)
-  | unwrap(Name, option: Expression, then: Expression, otherwise: Expression)
+  | branch(condition: Expression, then: Expression, otherwise: Expression?)
+  | unwrap(Name, option: Expression, then: Expression, otherwise: Expression?)
   | repeat(condition: Expression, body: Expression)
   | block(List<Expression>)
   | declare(Name, is_var: Bool, WrittenType?, value: Expression)
