@@ -3,9 +3,9 @@
 // The machine knows nothing of types. A record is just its fields' words, side by side on the
 // stack, so each instruction that moves a value is told its size.
 import ./concrete { InstanceId, Program }
+import ./contents { Contents }
 import ./generic { Code, UseId }
 import ./syntax { Operator }
-import ./type_names { TypeNames }
 
 pub type FunctionId = Size  // A position in the list that `lower` returns.
 
@@ -59,7 +59,7 @@ type Places {
 type Builder {
   program: read Program,
   field_bounds: [List<Size>],  // For each instance.
-  type_names: read TypeNames,
+  contents: read Contents,
   links: [InstanceId],
   places: Places = Places {},
   function: Function = Function {},
@@ -72,28 +72,28 @@ type Builder {
 pub fn lower(program: Program) -> List<Function> {
   field_bounds = program.ids().map(id => field_bounds_of(program, id))
   var functions = List.filled(program.instances.size, Function {})
-  type_names = TypeNames(program)
-  for id, text in type_names.texts {
-    if type_names.values.has(id) { functions[id].instructions = [:push(:text(text)), :leave] }
-  }
+  contents = Contents(program)
+  for item in contents.items {
+    id = item.id
+    match item.form {
+      :record => {}
+      :constant(text) => functions[id].instructions = [:push(:text(text)), :leave]
+      :function(body) => {
+        links = program.instances[id].links
+        var builder = Builder {
+          program,
+          field_bounds,
+          contents,
+          links,
+          first_inner: functions.size,
+        }
 
-  for id, instance in program.instances {
-    definition = program.definition_of(id)
-    :function(body) = definition.form else continue
-    if not program.is_in_output(id) { continue }
-
-    var builder = Builder {
-      program,
-      field_bounds,
-      type_names,
-      links: instance.links,
-      first_inner: functions.size,
+        for parameter in 0..program.definition_of(id).member_count { builder.reserve(parameter) }
+        builder.lower_body(body)
+        functions[id] = take builder.function
+        functions.append(take builder.inner)
+      }
     }
-
-    for parameter in 0..definition.member_count { builder.reserve(parameter) }
-    builder.lower_body(body)
-    functions[id] = take builder.function
-    functions.append(take builder.inner)
   }
 
   functions
@@ -191,7 +191,7 @@ fn Builder.lower(edit self, code: Code) {
     :function(function) => @emit(:push(:function(@links[function])))
     :built_in_function(operator) => @emit(:push(:function(@add_inner(wrapper_of(operator)))))
     :anonymous(_, parameters, body) => @anonymous(parameters, body)
-    :call(function, _) if @type_names.texts.get(@links[function]) is some(text) =>
+    :call(function, _) if @contents.text_for_call(@links[function]) is some(text) =>
       @emit(:push(:text(text)))
     :call(function, arguments) => {
       @lower_all(arguments)

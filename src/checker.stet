@@ -261,9 +261,7 @@ fn Checker.name(edit self, at: Size, written: Reference, hint: Term) -> Typed {
   id = @program.ids.get(name.text) else fail no_variable(at, name.text)
   gives = @program.definitions[id].function_type()
   (_, types) = @apply(id, written, [], gives, hint)
-  function = @add_use(name.at, :applied(id, types))
-  @uses[function].is_function_value = true
-  Typed { code: :function(function), term: gives.instance(types) }
+  Typed { code: :function(@add_use(name.at, :applied(id, types))), term: gives.instance(types) }
 }
 
 fn Checker.load(self, variable: UseId, written: Reference) -> Typed {

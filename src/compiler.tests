@@ -1,6 +1,7 @@
 // Holds whole programs to the rules in NOTES.md.
 import ./bytecode
 import ./census
+import ./contents { Contents }
 import ./emitter
 import ./generator
 import ./machine
@@ -36,7 +37,7 @@ fn expect_rules_to_hold(source: Str, explicit: Str) {
   // No type parameter is left, and nothing that's unused or that could still be merged.
   declarations = parser.parse(output)
   expect declarations.all(declaration => declaration.type_parameters.is_empty())
-  expect recompiled.ids().count(id => recompiled.is_in_output(id)) == declarations.size
+  expect Contents(recompiled).items.size == declarations.size
 
   // What's run at once is no larger than what's written.
   expect instruction_count(program) == instruction_count(recompiled)

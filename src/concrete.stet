@@ -37,11 +37,6 @@ pub fn Program.is_copy(self, id: InstanceId) -> Bool {
   not @combinations[@instances[id].combination].arguments.is_empty()
 }
 
-// Returns whether the instance is one of the author's records or functions, and wasn't merged away.
-pub fn Program.is_in_output(self, id: InstanceId) -> Bool {
-  not @definition_of(id).is_built_in() and @instances[id].merged_into is none
-}
-
 // Returns the name as the author would write it.
 pub fn Program.title(self, id: InstanceId, name_count: Int? = none) -> Text {
   title(@definitions, @combinations, @instances[id].combination, name_count)

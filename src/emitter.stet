@@ -1,16 +1,16 @@
 // Writes a concrete program as source text, which this compiler can read and run again.
 import ./concrete { InstanceId, Program }
+import ./contents { Contents, Item }
 import ./generic { Code, Use, UseId }
 import ./lexer
 import ./naming { Mentions, Variable }
 import ./syntax { Operator, tightest }
-import ./type_names { TypeNames }
 
 // Writes one record or function.
 type Writer {
   program: read Program,
   names: [Text],
-  type_names: read TypeNames,
+  contents: read Contents,
   uses: [Use],
   links: [InstanceId],
   renamed: Map<UseId, Text> = Map(),
@@ -21,7 +21,7 @@ type Writer {
 
 pub fn emit(program: Program) -> Text {
   names = naming.output_names(program)
-  type_names = TypeNames(program)
+  contents = Contents(program)
   var headings = program.ids().map(id => heading(program, id))
   for id, instance in program.instances {
     if instance.merged_into is some(survivor) {
@@ -29,9 +29,8 @@ pub fn emit(program: Program) -> Text {
     }
   }
 
-  var ids = program.ids().filter(id => program.is_in_output(id) or type_names.values.has(id))
-  ids.sort_by(id => program.instances[id].definition)
-  ids.map(id => headings[id] + declaration(program, names, type_names, id)).join("\n")
+  items = contents.items.sorted_by(item => program.instances[item.id].definition)
+  items.map(item => headings[item.id] + declaration(program, names, contents, item)).join("\n")
 }
 
 fn heading(program: Program, id: InstanceId) -> Text {
@@ -42,29 +41,33 @@ fn heading(program: Program, id: InstanceId) -> Text {
   if program.is_copy(id) { "// {program.title(id)}\n" } else { "" }
 }
 
-fn declaration(program: Program, names: [Text], type_names: TypeNames, id: InstanceId) -> Text {
-  if type_names.texts.get(id) is some(text) {
-    return "fn {names[id]}() -> Text \{\n  {lexer.quote(text)}\n}\n"
+fn declaration(program: Program, names: [Text], contents: Contents, item: Item) -> Text {
+  name = names[item.id]
+  definition = program.definition_of(item.id)
+  links = program.instances[item.id].links
+  var writer = Writer { program, names, contents, uses: definition.uses, links }
+  match item.form {
+    :record => {
+      members = writer.members(definition.member_count)
+      "record {name} {if members.is_empty() { "\{}" } else { "\{ {members} }" }}\n"
+    }
+    :constant(text) => "fn {name}() -> Text \{\n  {lexer.quote(text)}\n}\n"
+    :function(body) => {
+      writer.write_body(body)
+      arrow = writer.arrow(links[definition.member_count])
+      "fn {name}({writer.members(definition.member_count)}){arrow} {writer.text}\n"
+    }
   }
+}
 
-  definition = program.definition_of(id)
-  links = program.instances[id].links
-  var writer = Writer { program, names, type_names, uses: definition.uses, links }
-  :function(body) = definition.form else {
-    members = writer.members(definition.member_count)
-    return "record {names[id]} {if members.is_empty() { "\{}" } else { "\{ {members} }" }}\n"
+// Writing the body shows which functions it mentions, and so whether a variable is in the way.
+fn Writer.write_body(edit self, body: Code) {
+  @write(body)
+  @renamed = naming.renamed_variables(@variables(), @mentions)
+  if not @renamed.is_empty() {
+    @text = ""
+    @write(body)
   }
-
-  // Writing the body shows which functions it mentions, and so whether a variable is in the way.
-  writer.write(body)
-  writer.renamed = naming.renamed_variables(writer.variables(), writer.mentions)
-  if not writer.renamed.is_empty() {
-    writer.text = ""
-    writer.write(body)
-  }
-
-  arrow = writer.arrow(writer.links[definition.member_count])
-  "fn {names[id]}({writer.members(definition.member_count)}){arrow} {writer.text}\n"
 }
 
 // Returns one for each use. Those that aren't variables have an empty name, which hides nothing.
@@ -119,7 +122,7 @@ fn Writer.write(edit self, code: Code, lowest: Int = 0) {
       listed = parameters.map(parameter => @with_type(parameter)).join(", ")
       @after("fn({listed}){@arrow(result)} ", body)
     }
-    :call(function, _) if @type_names.texts.get(@links[function]) is some(text) =>
+    :call(function, _) if @contents.text_for_call(@links[function]) is some(text) =>
       @text.add(lexer.quote(text))
     :call(function, arguments) => @call(@name(function), arguments)
     :call_value(_, function, arguments) => {

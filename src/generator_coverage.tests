@@ -20,7 +20,7 @@ test "generated programs have functions that merge and functions that don't" {
   for program in compiled_samples(20) {
     for id in program.ids()
         .filter(id => program.definition_of(id).name is "f0" | "f1" | "f2" | "f3") {
-      if program.is_in_output(id) { kept += 1 } else { merged += 1 }
+      if program.instances[id].merged_into is none { kept += 1 } else { merged += 1 }
     }
   }
 

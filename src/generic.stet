@@ -20,13 +20,7 @@ pub const max_type_names = 1000
 pub data TooManyNames {}
 
 // A type or a function that a definition needs. A field, a parameter or a variable has a name too.
-pub data Use {
-  at: Size,
-  term: Term,
-  name: Text = "",
-  is_var: Bool = false,
-  is_function_value: Bool = false,  // A function that's named here, and not called.
-}
+pub data Use { at: Size, term: Term, name: Text = "", is_var: Bool = false }
 
 // The first `member_count` uses are a record's fields or a function's parameters. A function's next
 // use is its result, and the rest come from its body, anonymous functions included.
@@ -116,6 +110,32 @@ pub fn Definition.result(self) -> read Term { @uses[@member_count].term }
 // Returns the type that a function has as a value.
 pub fn Definition.function_type(self) -> Term {
   function_of(@members().map(member => member.term), @result())
+}
+
+// Calls `visit` with each expression that's directly inside this one.
+pub fn Code.each_part(self, visit: fn(Code)) {
+  match self {
+    :literal(_) | :load(_) | :function(_) | :built_in_function(_) | :absent(_) => {}
+    :anonymous(_, _, inner) | :field(_, _, inner) | :present(_, inner) => visit(inner)
+    :declare(_, value) | :assign(_, value) => visit(value)
+    :call(_, parts)
+      | :construct(_, parts)
+      | :operate(_, parts)
+      | :block(parts) => for inner in parts { visit(inner) }
+    :call_value(_, function, arguments) => {
+      visit(function)
+      for argument in arguments { visit(argument) }
+    }
+    :branch(subject, then, otherwise) | :unwrap(_, subject, then, otherwise) => {
+      visit(subject)
+      visit(then)
+      if otherwise is some(arm) { visit(arm) }
+    }
+    :repeat(condition, body) => {
+      visit(condition)
+      visit(body)
+    }
+  }
 }
 
 // Returns the uses of a built-in type, which are its arguments. Its definition can't list them,

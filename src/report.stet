@@ -17,21 +17,9 @@ fn size_of(definition: Definition) -> Int {
 }
 
 fn expression_count(code: Code) -> Int {
-  1 + match code {
-    :literal(_) | :load(_) | :function(_) | :built_in_function(_) | :absent(_) => 0
-    :field(_, _, inner) | :present(_, inner) | :declare(_, inner) | :assign(_, inner) =>
-      expression_count(inner)
-    :call(_, parts) | :construct(_, parts) | :operate(_, parts) | :block(parts) =>
-      parts.sum(part => expression_count(part))
-    :anonymous(_, parameters, body) => parameters.size + expression_count(body)
-    :call_value(_, function, arguments) =>
-      expression_count(function) + arguments.sum(argument => expression_count(argument))
-    :branch(subject, then, otherwise) | :unwrap(_, subject, then, otherwise) => {
-      else_count = if otherwise is some(arm) { expression_count(arm) } else { 0 }
-      expression_count(subject) + expression_count(then) + else_count
-    }
-    :repeat(condition, body) => expression_count(condition) + expression_count(body)
-  }
+  var count = if code is :anonymous(_, parameters, _) { 1 + parameters.size } else { 1 }
+  code.each_part(inner => { count += expression_count(inner) })
+  count
 }
 
 fn tally(program: Program) -> List<Tally> {
@@ -40,9 +28,9 @@ fn tally(program: Program) -> List<Tally> {
     tallies.push(Tally { definition, size: size_of(definition) })
   }
 
-  for id, instance in program.instances {
+  for instance in program.instances {
     tallies[instance.definition].copies += 1
-    if program.is_in_output(id) { tallies[instance.definition].kept += 1 }
+    if instance.merged_into is none { tallies[instance.definition].kept += 1 }
   }
 
   tallies.retain(item => item.copies > 0 and not item.definition.is_built_in())
