@@ -100,52 +100,27 @@ fn Checker.infer(edit self, expression: Expression, hint: Term) -> Typed {
 fn Checker.infer_form(edit self, expression: Expression, hint: Term) -> Typed {
   at = expression.at
   match expression.form {
-    :literal(literal) => Typed { code: :literal(literal), term: type_of(literal).term() }
+    :literal(literal) => literal_value(literal)
     :name(reference) => @name(at, reference, hint)
     :anonymous(parameters, result, body) => @anonymous(at, parameters, result, body)
     :call(function, arguments) => @call(function, arguments, hint)
-    :call_value(function, arguments) => {
-      needed = generic.function_of(List.filled(arguments.size, Term.unknown), hint)
-      needed.check_size()
-      @call_value(function.at, @infer(function, needed), arguments)
-    }
+    :call_value(function, arguments) => @call_expression(function, arguments, hint)
     :construct(record, fields, values) => @construct(record, fields, values, hint)
     :field(record, name) => @field(record, name)
-    :absent(written) => {
-      item = if written is some(name) { @resolve(name) } else { item_of(hint) else :unknown }
-      if not item.is_known() {
-        fail Problem { at, message: "say which type this is, as in `none[Int]`" }
-      }
-
-      Typed { code: :absent(@add_use(at, item)), term: generic.option_of(item) }
-    }
-    :present(value) => {
-      item = @check(value, item_of(hint) else :unknown)
-      term = generic.option_of(item.term)
-      Typed { code: :present(@add_use(at, item.term), take item.code), term }
-    }
+    :absent(item_type) => @absent(at, item_type, hint)
+    :present(item) => @present(at, item, hint)
     :operate(operator, operands) => @operate(operator, operands)
     :branch(condition, then, otherwise) => @conditional(none, condition, then, otherwise, hint)
     :unwrap(name, option, then, otherwise) => @conditional(name, option, then, otherwise, hint)
-    :repeat(condition, body) => {
-      test = @check(condition, BuiltIn.bool.term())
-      unit(:repeat(take test.code, @check(body, BuiltIn.unit.term()).code))
-    }
+    :repeat(condition, body) => @repeat(condition, body)
     :block(statements) => @block(statements, hint)
-    :declare(name, is_var, written, value) => {
-      typed = @check(value, written.map(each => @resolve(each)) else :unknown)
-      unit(:declare(@add_variable(name, typed.term, is_var), take typed.code))
-    }
-    :assign(name, value) => {
-      id = @scope.find(name.text) else fail no_variable(at, name.text)
-      if id < @first_own {
-        fail Problem { at, message: "`{name.text}` is captured, so it can't be assigned here" }
-      }
-
-      if not @uses[id].is_var { fail Problem { at, message: "`{name.text}` isn't a `var`" } }
-      unit(:assign(id, @check(value, @uses[id].term).code))
-    }
+    :declare(name, is_var, written, value) => @declare(name, is_var, written, value)
+    :assign(name, value) => @assign(at, name.text, value)
   }
+}
+
+fn literal_value(literal: syntax.Literal) -> Typed {
+  Typed { code: :literal(literal), term: type_of(literal).term() }
 }
 
 table type_of(literal: syntax.Literal) -> BuiltIn {
@@ -160,6 +135,21 @@ fn arguments_of(term: Term, built_in: BuiltIn) -> List<Term>? {
 }
 
 fn item_of(option: Term) -> Term? { (try arguments_of(option, :option))[0] }
+
+fn Checker.absent(edit self, at: Size, written: WrittenType?, hint: Term) -> Typed {
+  item = if written is some(item_type) { @resolve(item_type) } else { item_of(hint) else :unknown }
+  if not item.is_known() {
+    fail Problem { at, message: "say which type this is, as in `none[Int]`" }
+  }
+
+  Typed { code: :absent(@add_use(at, item)), term: generic.option_of(item) }
+}
+
+fn Checker.present(edit self, at: Size, value: Expression, hint: Term) -> Typed {
+  item = @check(value, item_of(hint) else :unknown)
+  term = generic.option_of(item.term)
+  Typed { code: :present(@add_use(at, item.term), take item.code), term }
+}
 
 // Checks an `if`, or with a binding an `if let`.
 fn Checker.conditional(
@@ -196,6 +186,11 @@ fn Checker.otherwise(edit self, written: Expression?, then_at: Size, wanted: Ter
   none
 }
 
+fn Checker.repeat(edit self, condition: Expression, body: Expression) -> Typed {
+  test = @check(condition, BuiltIn.bool.term())
+  unit(:repeat(take test.code, @check(body, BuiltIn.unit.term()).code))
+}
+
 fn Checker.block(edit self, statements: [Expression], hint: Term) -> Typed {
   outer_size = @scope.size()
   var codes = List<Code>(), term = BuiltIn.unit.term()
@@ -208,6 +203,27 @@ fn Checker.block(edit self, statements: [Expression], hint: Term) -> Typed {
 
   @scope.truncate(outer_size)
   Typed { code: :block(codes), term }
+}
+
+fn Checker.declare(
+  edit self,
+  name: Name,
+  is_var: Bool,
+  written: WrittenType?,
+  value: Expression,
+) -> Typed {
+  typed = @check(value, written.map(each => @resolve(each)) else :unknown)
+  unit(:declare(@add_variable(name, typed.term, is_var), take typed.code))
+}
+
+fn Checker.assign(edit self, at: Size, name: Str, value: Expression) -> Typed {
+  id = @scope.find(name) else fail no_variable(at, name)
+  if id < @first_own {
+    fail Problem { at, message: "`{name}` is captured, so it can't be assigned here" }
+  }
+
+  if not @uses[id].is_var { fail Problem { at, message: "`{name}` isn't a `var`" } }
+  unit(:assign(id, @check(value, @uses[id].term).code))
 }
 
 // Returns the types that an operator takes, and the type that it gives.
@@ -282,8 +298,9 @@ fn Checker.anonymous(
   term = generic.function_of(takes, gives)
   function_type = @add_use(at, term)
 
+  // Ids are given out in order, so this function's own variables begin at the next one.
+  outer_first = replace(edit @first_own, @uses.size)
   outer_size = @scope.size()
-  outer_first = replace(edit @first_own, function_type)
   var ids = List<UseId>()
   for position, parameter in parameters {
     ids.push(@add_variable(parameter.name, takes[position], is_var: false))
@@ -295,13 +312,24 @@ fn Checker.anonymous(
   Typed { code: :anonymous(function_type, ids, take typed.code), term }
 }
 
+// Only the number of parameters and the result are known before the function has been checked.
+fn Checker.call_expression(
+  edit self,
+  function: Expression,
+  arguments: [Expression],
+  hint: Term,
+) -> Typed {
+  needed = generic.function_of(List.filled(arguments.size, Term.unknown), hint)
+  needed.check_size()
+  @call_value(function.at, @infer(function, needed), arguments)
+}
+
 fn Checker.call_value(edit self, at: Size, take function: Typed, arguments: [Expression]) -> Typed {
   types =
     arguments_of(function.term, :function) else fail @mismatch(at, "a function", function.term)
   count = types.size - 1
   if arguments.size != count {
-    title = Name { at, text: @show(function.term) }
-    fail signatures.wrong_count(title, "argument", count, arguments.size)
+    fail problem.wrong_count(at, @show(function.term), "argument", count, arguments.size)
   }
 
   var codes = List<Code>()

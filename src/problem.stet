@@ -16,6 +16,11 @@ pub fn too_many_names(at: Size) -> Problem {
   Problem { at, message: "this needs a type of over {generic.max_type_names} names" }
 }
 
+// `subject` is the name or the type of what was given the wrong number of something.
+pub fn wrong_count(at: Size, subject: Str, noun: Str, wanted: Size, given: Size) -> Problem {
+  Problem { at, message: "`{subject}` takes {wanted.with_noun(noun, "{noun}s")}, not {given}" }
+}
+
 pub fn type_in_case(name: syntax.Name) -> Problem {
   Problem { at: name.at, message: "`{name.text}` is a type, but a case covers every type argument" }
 }

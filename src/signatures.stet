@@ -148,12 +148,9 @@ pub fn find(program: Program, name: Name) -> DefinitionId {
 }
 
 pub fn check_count(name: Name, noun: Str, wanted: Size, given: Size) {
-  if given != wanted { fail wrong_count(name, noun, wanted, given) }
-}
-
-pub fn wrong_count(name: Name, noun: Str, wanted: Size, given: Size) -> Problem {
-  amount = wanted.with_noun(noun, "{noun}s")
-  Problem { at: name.at, message: "`{name.text}` takes {amount}, not {given}" }
+  if given != wanted {
+    fail problem.wrong_count(name.at, name.text, noun, wanted, given)
+  }
 }
 
 // Resolves a type that's written inside `owner`, whose type parameters are in scope.
