@@ -8,7 +8,7 @@ import ./generic {
 }
 import ./problem { Problem }
 import ./scope { Scope }
-import ./signatures
+import ./signatures { Meaning }
 import ./syntax { Declaration, Expression, Member, Name, Operator, Reference, WrittenType }
 
 type Checker {
@@ -267,17 +267,8 @@ fn Checker.field(edit self, record: Expression, name: Name) -> Typed {
 fn Checker.name(edit self, at: Size, written: Reference, hint: Term) -> Typed {
   name = written.name
   if @scope.find(name.text) is some(variable) { return @load(variable, written) }
-  if syntax.built_in_function(name.text) is some(operator) {
-    signatures.check_count(name, "type argument", 0, written.arguments.size)
-    (takes, gives) = operator_types(operator)
-    term = generic.function_of([takes[0].term()], gives.term())
-    return Typed { code: :built_in_function(operator), term }
-  }
-
-  id = @program.ids.get(name.text) else fail no_variable(at, name.text)
-  gives = @program.definitions[id].function_type()
-  (_, types) = @apply(id, written, [], gives, hint)
-  Typed { code: :function(@add_use(name.at, :applied(id, types))), term: gives.instance(types) }
+  function = signatures.meaning(@program, name.text) else fail no_variable(at, name.text)
+  @use_function(function, written, none, hint)
 }
 
 fn Checker.load(self, variable: UseId, written: Reference) -> Typed {
@@ -338,30 +329,68 @@ fn Checker.call_value(edit self, at: Size, take function: Typed, arguments: [Exp
   Typed { code: :call_value(function_type, take function.code, codes), term: types[count] }
 }
 
-fn Checker.is_function(self, name: Str) -> Bool {
-  @program.ids.has(name) or syntax.built_in_function(name) is not none
-}
-
-fn Checker.call(edit self, function: Reference, arguments: [Expression], hint: Term) -> Typed {
-  name = function.name
+fn Checker.call(edit self, written: Reference, arguments: [Expression], hint: Term) -> Typed {
+  name = written.name
+  function = signatures.meaning(@program, name.text)
 
   // A variable only hides a function if its own type is a function type here, before any copying.
   if @scope.find(name.text) is some(variable)
-      and (@uses[variable].term.is_function() or not @is_function(name.text)) {
-    return @call_value(name.at, @load(variable, function), arguments)
+      and (@uses[variable].term.is_function() or function is none) {
+    return @call_value(name.at, @load(variable, written), arguments)
   }
 
-  if syntax.built_in_function(name.text) is some(operator) {
-    signatures.check_count(name, "type argument", 0, function.arguments.size)
-    signatures.check_count(name, "argument", operator.operand_count, arguments.size)
-    return @operate(operator, arguments)
+  @use_function(function else fail signatures.not_defined(name), written, arguments, hint)
+}
+
+// Checks a call of a function by its name. If `arguments` is none, the function is only named.
+fn Checker.use_function(
+  edit self,
+  function: Meaning,
+  written: Reference,
+  arguments: [Expression]?,
+  hint: Term,
+) -> Typed {
+  match function {
+    :operator(operator) => @use_operator(operator, written, arguments)
+    :definition(id) => @use_definition(id, written, arguments, hint)
+  }
+}
+
+fn Checker.use_operator(
+  edit self,
+  operator: Operator,
+  written: Reference,
+  arguments: [Expression]?,
+) -> Typed {
+  signatures.check_count(written.name, "type argument", 0, written.arguments.size)
+  if arguments is some(operands) {
+    signatures.check_count(written.name, "argument", operator.operand_count, operands.size)
+    return @operate(operator, operands)
   }
 
-  id = signatures.find(@program, name)
-  signatures.check_count(name, "argument", @program.definitions[id].member_count, arguments.size)
-  gives = copy @program.definitions[id].result()
-  (codes, types) = @apply(id, function, arguments, gives, hint)
-  Typed { code: :call(@add_use(name.at, :applied(id, types)), codes), term: gives.instance(types) }
+  (takes, gives) = operator_types(operator)
+  term = generic.function_of([takes[0].term()], gives.term())
+  Typed { code: :built_in_function(operator), term }
+}
+
+fn Checker.use_definition(
+  edit self,
+  id: DefinitionId,
+  written: Reference,
+  arguments: [Expression]?,
+  hint: Term,
+) -> Typed {
+  program = @program
+  definition = program.definitions[id]
+  if arguments is some(values) {
+    signatures.check_count(written.name, "argument", definition.member_count, values.size)
+  }
+
+  gives: Term = if arguments is none { definition.function_type() } else { definition.result() }
+  (codes, types) = @apply(id, written, arguments else [], gives, hint)
+  use = @add_use(written.name.at, :applied(id, types))
+  code: Code = if arguments is none { :function(use) } else { :call(use, codes) }
+  Typed { code, term: gives.instance(types) }
 }
 
 fn Checker.construct(

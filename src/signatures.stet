@@ -1,7 +1,7 @@
 // Turns declarations into definitions, with every name resolved. It doesn't look inside bodies.
 import ./generic { BuiltIn, Definition, DefinitionId, Program, Term, Use }
 import ./problem { Problem }
-import ./syntax { Declaration, Name, Reference, WrittenType }
+import ./syntax { Declaration, Name, Operator, Reference, WrittenType }
 
 pub fn id_of_declaration(position: Size) -> DefinitionId { BuiltIn.all.size + position }
 
@@ -106,8 +106,7 @@ fn add_name(edit program: Program, declaration: Declaration) {
   if declaration.form is :case_for(target, _) {
     title.add(" for {target.text}")  // Only its open function leads to a case.
   } else {
-    is_taken = program.ids.has(title) or syntax.built_in_function(title) is not none
-    if is_taken { fail already_defined(name) }
+    if meaning(program, title) is not none { fail already_defined(name) }
     program.ids[title] = program.definitions.size
   }
 
@@ -142,9 +141,21 @@ fn signature(program: Program, declaration: Declaration, definition: Definition)
   uses
 }
 
+// `print` and `to_text` are operators that are written as calls, and so have no definitions.
+pub type Meaning = operator(Operator) | definition(DefinitionId)
+
+// Returns what a name means where no variable or type parameter hides it.
+pub fn meaning(program: Program, name: Str) -> Meaning? {
+  if syntax.built_in_function(name) is some(operator) { return :operator(operator) }
+  :definition(try program.ids.get(name))
+}
+
 pub fn find(program: Program, name: Name) -> DefinitionId {
-  program.ids.get(name.text)
-    else fail Problem { at: name.at, message: "`{name.text}` isn't defined" }
+  program.ids.get(name.text) else fail not_defined(name)
+}
+
+pub fn not_defined(name: Name) -> Problem {
+  Problem { at: name.at, message: "`{name.text}` isn't defined" }
 }
 
 pub fn check_count(name: Name, noun: Str, wanted: Size, given: Size) {
