@@ -1,4 +1,5 @@
 // Reads tokens into declarations, by recursive descent.
+import ./case_parameters
 import ./lexer { Kind, Token }
 import ./problem { Problem }
 import ./syntax {
@@ -79,7 +80,7 @@ fn Parser.declaration(edit self) -> Declaration {
 
   name = @name()
   target: Name? = if not is_open and @eat("for") { @name(:capitalized) } else { none }
-  type_parameters = @type_parameters(is_case: target is not none)
+  type_parameters = if target is none { @type_parameters() } else { @case_parameters() }
   members = @members("(", ")")
   result = @result()
   if is_open {
@@ -96,16 +97,20 @@ fn Parser.declaration(edit self) -> Declaration {
   Declaration { name, type_parameters, members, result, form }
 }
 
-fn Parser.type_parameters(edit self, is_case: Bool = false) -> List<Name> {
+fn Parser.type_parameters(edit self) -> List<Name> {
   var names = List<Name>()
-  if @eat("[") {
-    while @has_item(names.size, "]") {
-      name = @name(:capitalized)
+  if not @eat("[") { return names }
+  while @has_item(names.size, "]") { names.push(@name(:capitalized)) }
+  names
+}
 
-      // Only a type takes arguments, as in a case for `Option[Box[T]]`.
-      if is_case and @sees("[") { fail problem.type_in_case(name) }
-      names.push(name)
-    }
+fn Parser.case_parameters(edit self) -> List<Name> {
+  var names = List<Name>()
+  if not @eat("[") { return names }
+  while @has_item(names.size, "]") {
+    name = @name(:capitalized)
+    case_parameters.check_as_read(name, has_brackets: @sees("["))
+    names.push(name)
   }
 
   names

@@ -21,10 +21,6 @@ pub fn wrong_count(at: Size, subject: Str, noun: Str, wanted: Size, given: Size)
   Problem { at, message: "`{subject}` takes {wanted.with_noun(noun, "{noun}s")}, not {given}" }
 }
 
-pub fn type_in_case(name: syntax.Name) -> Problem {
-  Problem { at: name.at, message: "`{name.text}` is a type, but a case covers every type argument" }
-}
-
 pub fn Problem.describe(self, file_name: Str, source: Str) -> Text {
   index = scan.LineIndex.new(source)
   var lines: List<Text> = [located(file_name, index.position(@at), @message)]

@@ -1,4 +1,5 @@
 // Turns declarations into definitions, with every name resolved. It doesn't look inside bodies.
+import ./case_parameters
 import ./generic { BuiltIn, Definition, DefinitionId, Program, Term, Use }
 import ./problem { Problem }
 import ./syntax { Declaration, Name, Operator, Reference, WrittenType }
@@ -6,8 +7,6 @@ import ./syntax { Declaration, Name, Operator, Reference, WrittenType }
 pub fn id_of_declaration(position: Size) -> DefinitionId { BuiltIn.all.size + position }
 
 pub fn declare(declarations: [Declaration]) -> Program {
-  check_case_parameters(declarations)
-
   var program = Program {}
   for built_in in BuiltIn.all {
     program.ids[built_in.spelling] = program.definitions.size
@@ -15,7 +14,9 @@ pub fn declare(declarations: [Declaration]) -> Program {
   }
 
   // Every name is known before any is looked up, so the order of declarations doesn't matter.
-  for declaration in declarations { add_name(edit program, declaration) }
+  add_names(edit program, declarations)
+  case_parameters.check_all(declarations, program.ids)
+  for declaration in declarations { add_definition(edit program, declaration) }
   add_type_name(edit program)
 
   for position, declaration in declarations {
@@ -32,19 +33,11 @@ pub fn declare(declarations: [Declaration]) -> Program {
   program
 }
 
-// A case's parameters can't hide types, or one for every Option could be written `Option[Int]`.
-fn check_case_parameters(declarations: [Declaration]) {
-  var types = Set<Text>()
-  for built_in in BuiltIn.all { types.add(built_in.spelling) }
-  for declaration in declarations {
-    if declaration.form is :record { types.add(declaration.name.text) }
-  }
-
-  for declaration in declarations {
-    if declaration.form is not :case_for(_, _) { continue }
-    for parameter in declaration.type_parameters {
-      if types.has(parameter.text) { fail problem.type_in_case(parameter) }
-    }
+// Gives each name to its first declaration. Only its open function leads to a case.
+fn add_names(edit program: Program, declarations: [Declaration]) {
+  for position, declaration in declarations {
+    if declaration.form is :case_for(_, _) { continue }
+    _ = program.ids.get_or_insert(declaration.name.text, id_of_declaration(position))
   }
 }
 
@@ -93,7 +86,7 @@ pub fn check_distinct(names: [Name]) {
   add_positions(edit positions, names)
 }
 
-fn add_name(edit program: Program, declaration: Declaration) {
+fn add_definition(edit program: Program, declaration: Declaration) {
   name = declaration.name
   var positions = Map<Text, Size>()
   add_positions(edit positions, declaration.type_parameters)
@@ -104,10 +97,9 @@ fn add_name(edit program: Program, declaration: Declaration) {
 
   var title = copy name.text
   if declaration.form is :case_for(target, _) {
-    title.add(" for {target.text}")  // Only its open function leads to a case.
-  } else {
-    if meaning(program, title) is not none { fail already_defined(name) }
-    program.ids[title] = program.definitions.size
+    title.add(" for {target.text}")
+  } else if meaning(program, title) != :definition(program.definitions.size) {
+    fail already_defined(name)
   }
 
   program.definitions.push(Definition {
