@@ -1,5 +1,7 @@
 // The small runtime, which runs bytecode.
-import ./bytecode { Closure, Function, FunctionId, Place, Word }
+//
+// What the main loop calls is `inline`, since programs run about a tenth slower without that.
+import ./bytecode { Closure, Function, FunctionId, Instruction, Place, Word }
 import ./concrete
 import ./syntax { Operator }
 
@@ -17,128 +19,154 @@ pub table Fault    | message: Str {
   stack_overflow   | "the stack is full"
 }
 
-type Frame { function: FunctionId, base: Size, next: Size = 0 }
+type Frame { instructions: [Instruction], frame_words: Size, base: Size, next: Size = 0 }
 type Stack { words: List<Word> = [] }
-
-// Counts work, which is instructions, and the words or bytes that they copy or compare. Popping a
-// word counts nothing, since pushing it did. Counting each instruction would be slow, so they're
-// counted a loop's round or a function at a time.
-type Meter { work_left: Int = work_between_flushes }
-
-inline fn Meter.count<E>(edit self, work: Int, flush: fn() fails E) {
-  @work_left -= work
-  if @work_left < 0 {
-    @work_left = work_between_flushes
-    flush()
-  }
-}
 
 // Runs main, and passes each line that it prints to `print`. It calls `flush` many times a second,
 // whatever the program is doing. If either fails, the program stops.
 pub fn run<E>(functions: [Function], print: fn(Str) fails E, flush: fn() fails E) {
-  var stack = Stack {}, callers = List<Frame>(), meter = Meter {}
-  var frame = stack.enter(functions, concrete.main_id)
+  var work_left = work_between_flushes
+  execute(functions, print, work => {
+    work_left -= work
+    if work_left < 0 {
+      work_left = work_between_flushes
+      flush()
+    }
+  })
+}
+
+// Runs main, and tells `count` how much work it's doing.
+//
+// An instruction's work is 1, plus the words or bytes that it pushes, moves or compares. Each arm
+// of the match gives that second number, usually from the method that does the work. Dropping a
+// word counts nothing, since pushing it did.
+inline fn execute<E>(functions: [Function], print: fn(Str) fails E, count: fn(Int) fails E) {
+  var stack = Stack {}, callers = List<Frame>()
+  var frame = stack.enter(functions[concrete.main_id])
   loop {
-    function = functions[frame.function]
-    instruction = function.instructions[frame.next]
+    instructions = frame.instructions
+    instruction = instructions[frame.next]
     frame.next += 1
-    match instruction {
-      :push(word) => stack.words.push(word)
-      // Most values are one word, and this is quicker than the loop.
-      :load(offset, 1) => {
-        stack.check_room(1)
-        stack.words.push(stack.words[frame.base + offset])
+    work = match instruction {
+      :push(word) => stack.push(word)
+      // Most values are one word, and a fixed size is quicker.
+      :load(offset, 1) => stack.load(frame.base + offset, 1)
+      :load(offset, words) => stack.load(frame.base + offset, words)
+      :store(offset, 1) => stack.store(frame.base + offset, 1)
+      :store(offset, words) => stack.store(frame.base + offset, words)
+      :load_captured(offset, words) => stack.load_captured(frame.base, offset, words)
+      :make_closure(id, captures) => stack.make_closure(frame.base, id, captures)
+      :keep_field(before, words, after) => stack.keep_field(before, words, after)
+      :wrap(words) => stack.wrap(words)
+      :unwrap_or_jump(target) => stack.unwrap() else frame.jump(target)
+      :jump(target) => frame.jump(target)
+      :jump_unless(target) => if stack.pop() is :bool(false) { frame.jump(target) } else { 0 }
+      :operate(:print) => {
+        line = stack.pop()
+        print(as_text(line))
+        as_text(line).size
       }
-      :load(offset, words) => {
-        meter.count(words, flush)
-        stack.check_room(words)
-        for i in 0..words { stack.words.push(stack.words[frame.base + offset + i]) }
+      :operate(operator) if stack.has_text_on_top() => {
+        // Texts have no limit, so this one step can take seconds, and is counted before it starts.
+        count(stack.bytes_read(operator))
+        stack.operate(operator)
       }
-      :load_captured(offset, words) => {
-        meter.count(words, flush)
-        stack.load_captured(frame.base, offset, words)
-      }
-      :make_closure(id, captures) => {
-        meter.count(captures.sum(place => place.words), flush)
-        stack.make_closure(frame.base, id, captures)
-      }
-      :store(offset, words) => for i in reverse 0..words {
-        word = stack.pop()
-        stack.words[frame.base + offset + i] = word
-      }
-      :keep_field(words_before, words, words_after) => {
-        meter.count(words, flush)
-        end = stack.words.size - words_after
-        stack.words.truncate(end)
-        stack.words.remove_range(end - words - words_before, end - words)
-      }
-      :wrap(words) => {
-        item = stack.words.split_off(stack.words.size - words)
-        stack.words.push(:present(Frozen.of(item)))
-      }
-      :unwrap_or_jump(target) => if stack.pop() is :present(item) {
-        meter.count(item.size, flush)
-        stack.words.extend(item)
-      } else {
-        frame.next = target
-      }
-      :jump(target) => {
-        if target < frame.next { meter.count(frame.next - target, flush) }
-        frame.next = target
-      }
-      :jump_unless(target) => if stack.pop() is :bool(false) { frame.next = target }
-      :operate(:print) => print(as_text(stack.pop()))
-      :operate(operator) => stack.operate(operator, bytes => meter.count(bytes, flush))
-      :call(callee) => {
-        meter.count(functions[callee].instructions.size, flush)
-        suspend(edit callers, frame)
-        frame = stack.enter(functions, callee)
-      }
+      :operate(operator) => stack.operate(operator)
+      :call(callee) => call(functions[callee], edit stack, edit frame, edit callers)
       :call_value(argument_words) => {
-        suspend(edit callers, frame)
         callee = stack.callee_below(argument_words)
-        meter.count(functions[callee].instructions.size, flush)
-        frame = stack.enter(functions, callee)
+        argument_words + call(functions[callee], edit stack, edit frame, edit callers)
       }
       :leave => {
-        meter.count(frame.next + stack.words.size - frame.base, flush)
-
-        // The result is above the frame, and takes its place.
-        stack.words.remove_range(frame.base, frame.base + function.frame_words)
+        result_words = stack.leave(frame)
         frame = callers.pop() else return
+        result_words
       }
     }
+
+    count(1 + work)
   }
 }
 
-fn suspend(edit callers: List<Frame>, caller: Frame) {
+// Both kinds of call come here, with their arguments on top of the stack.
+inline fn call(
+  callee: Function,
+  edit stack: Stack,
+  edit frame: Frame,
+  edit callers: List<Frame>,
+) -> Int {
+  from callee, frame
+
   if callers.size == max_calls { fail Fault.stack_overflow }
-  callers.push(caller)
+  callers.push(frame)
+  frame = stack.enter(callee)
+  1 + callee.frame_words - callee.argument_words  // The caller, and the variables.
 }
 
-fn Stack.pop(edit self) -> Word {
-  @words.pop() else panic("checked code pushes before it pops")
+inline fn Frame.jump(edit self, target: Size) -> Int {
+  @next = target
+  0
 }
 
-fn Stack.check_room(self, words: Size) {
-  if @words.size + words > max_stack_words { fail Fault.stack_overflow }
+// Makes a frame from the arguments on top of the stack, and room for the variables.
+inline fn Stack.enter(edit self, function: Function) -> Frame {
+  base = @words.size - function.argument_words
+  variable_words = function.frame_words - function.argument_words
+  @check_room(variable_words)
+  @words.grow_by(variable_words, :absent)
+  Frame { instructions: function.instructions, frame_words: function.frame_words, base }
+}
+
+// Ends a call. Its result is above its frame, and is moved down to take that place.
+inline fn Stack.leave(edit self, frame: Frame) -> Int {
+  @words.remove_range(frame.base, frame.base + frame.frame_words)
+  @words.size - frame.base
 }
 
 // Returns the function that a value calls, and leaves just what that function takes.
-fn Stack.callee_below(edit self, argument_words: Size) -> FunctionId {
+inline fn Stack.callee_below(edit self, argument_words: Size) -> FunctionId {
   at = @words.size - argument_words - 1
   if @words[at] is :closure(closure) { return closure.function }
   :function(id) = @words.remove(at) else panic("the checker found this to be a function")
   id
 }
 
-fn Stack.load_captured(edit self, base: Size, offset: Size, words: Size) {
+inline fn Stack.check_room(self, words: Size) {
+  if @words.size + words > max_stack_words { fail Fault.stack_overflow }
+}
+
+inline fn Stack.pop(edit self) -> Word {
+  @words.pop() else panic("checked code pushes before it pops")
+}
+
+inline fn Stack.push(edit self, take word: Word) -> Int {
+  @words.push(word)
+  1
+}
+
+inline fn Stack.load(edit self, start: Size, words: Size) -> Int {
+  @check_room(words)
+  for at in start..start + words { @words.push(@words[at]) }
+  words
+}
+
+inline fn Stack.store(edit self, start: Size, words: Size) -> Int {
+  for at in reverse start..start + words {
+    word = @pop()
+    @words[at] = word
+  }
+
+  words
+}
+
+inline fn Stack.load_captured(edit self, base: Size, offset: Size, words: Size) -> Int {
   @check_room(words)
   closure = as_closure(@words[base])
   @words.extend(closure.captured[offset..offset + words])
+  words
 }
 
-fn Stack.make_closure(edit self, base: Size, function: FunctionId, places: [Place]) {
+inline fn Stack.make_closure(edit self, base: Size, function: FunctionId, places: [Place]) -> Int {
   own = @words[base..]
   var captured = List<Word>()
   for place in places {
@@ -150,31 +178,43 @@ fn Stack.make_closure(edit self, base: Size, function: FunctionId, places: [Plac
     }
   }
 
+  words = captured.size
   @words.push(:closure(Frozen.of(Closure { function, captured })))
+  words
 }
 
-// Starts a call, whose arguments are on top of the stack.
-fn Stack.enter(edit self, functions: [Function], id: FunctionId) -> Frame {
-  base = @words.size - functions[id].argument_words
-  variable_words = functions[id].frame_words - functions[id].argument_words
-  @check_room(variable_words)
-  @words.grow_by(variable_words, :absent)
-  Frame { function: id, base }
+inline fn Stack.keep_field(edit self, words_before: Size, words: Size, words_after: Size) -> Int {
+  end = @words.size - words_after
+  @words.truncate(end)
+  @words.remove_range(end - words - words_before, end - words)
+  words
 }
 
-// Without `inline`, this stays out of the main loop, and arithmetic is slower.
-inline fn Stack.operate<E>(edit self, operator: Operator, count_bytes: fn(Int) fails E) {
+inline fn Stack.wrap(edit self, words: Size) -> Int {
+  item = @words.split_off(@words.size - words)
+  @words.push(:present(Frozen.of(item)))
+  words
+}
+
+// Replaces an Option with its item. If it has no item, it's just dropped, and this returns none.
+inline fn Stack.unwrap(edit self) -> Int? {
+  :present(item) = @pop() else return none
+  @words.extend(item)
+  item.size
+}
+
+inline fn Stack.operate(edit self, operator: Operator) -> Int {
   last = @pop()
-  if operator.operand_count == 1 { return @words.push(unary(operator, last)) }
+  if operator.operand_count == 1 { return @push(unary(operator, last)) }
   top = @words.size - 1
-  if last is :text(right) {
-    count_bytes(bytes_read(operator, as_text(@words[top]), right))
-  }
-
   @words[top] = binary(operator, @words[top], last)
+  1
 }
 
-fn bytes_read(operator: Operator, left: Str, right: Str) -> Int {
+inline fn Stack.has_text_on_top(self) -> Bool { @words[@words.size - 1] is :text(_) }
+
+inline fn Stack.bytes_read(self, operator: Operator) -> Int {
+  (left, right) = (as_text(@words[@words.size - 2]), as_text(@words[@words.size - 1]))
   if operator is :join { left.size + right.size } else { min(left.size, right.size) }
 }
 
@@ -187,7 +227,7 @@ fn unary(operator: Operator, operand: Word) -> Word {
   }
 }
 
-fn binary(operator: Operator, left: Word, right: Word) -> Word {
+inline fn binary(operator: Operator, left: Word, right: Word) -> Word {
   match operator {
     :equal => :bool(left == right)
     :unequal => :bool(left != right)
