@@ -1,69 +1,159 @@
 # stamp
 
-A compiler that replaces generic functions and records with concrete copies, and merges the copies
-that turn out to be identical. It reads a small language, described below, and writes the same
-language without type parameters. It also has a small runtime, which knows only the size of each
-value.
+`stamp` is a compiler that takes the generics out of a program. Generic code is pleasant to write,
+but a small runtime needs to know the size of every value. So `stamp` starts at `main`, and makes a
+concrete copy of each generic function and record for each combination of types that's used. It then
+merges the copies that turn out to be identical.
+
+You give it a program in a small language, which is described below. You get back a program in the
+same language with no type parameters, and a report of which generic definitions caused the most
+growth. `stamp` can also run either program.
+
+## An example
+This program is in examples/first.gen. It uses the generic function `first` for three types.
+
+    record Meters { length: Int }
+    record Seconds { time: Int }
+
+    fn first[T](a: T, b: T) -> T { a }
+
+    fn main() {
+      let jump = first(Meters(length: 7), Meters(length: 9))
+      let dive = first(Seconds(time: 80), Seconds(time: 45))
+      print(to_text(jump.length) ++ " " ++ to_text(dive.time))
+      print(first("done", "unused"))
+    }
+
+From the top of this project, build `stamp`, and then use it to compile the program:
 
     stet build -o tmp/stamp
+    tmp/stamp build examples/first.gen -o tmp/first.gen
 
-    tmp/stamp run examples/sorting.gen                    # compile it, and run it
-    tmp/stamp run examples/orders.gen                     # sort one list in two orders
-    tmp/stamp build examples/units.gen                    # print the program without generics
-    tmp/stamp build examples/units.gen -o tmp/units.gen   # save that, and print the report
-    tmp/stamp run tmp/units.gen
-    tmp/stamp report examples/sorting.gen                 # print just the report
-    tmp/stamp run examples/endless.gen                    # refused, with the chain that grows
+The second command prints this report. Three copies of `first` were made, one was merged away, and
+two were kept. Each has the size 5, so the second one is a growth of 5.
+
+    Definition  Line  Size  Copies  Merged  Kept  Growth
+    first[T]       4     5       3       1     2      +5
+
+    Size: 37 as written, 47 with every copy, 40 after merging.
+
+It also saves this program in tmp/first.gen. `Meters` and `Seconds` each hold one `Int`, so they
+share one record and one copy of `first`. `Text` needs a copy of its own.
+
+    // Meters: 1 word
+    // also Seconds
+    record Meters { length: Int }
+
+    // first[Meters]
+    // also first[Seconds]
+    fn first_Meters(a: Meters, b: Meters) -> Meters {
+      a
+    }
+
+    // first[Text]
+    fn first_Text(a: Text, b: Text) -> Text {
+      a
+    }
+
+    fn main() {
+      let jump: Meters = first_Meters(Meters(length: 7), Meters(length: 9))
+      let dive: Meters = first_Meters(Meters(length: 80), Meters(length: 45))
+      print(to_text(jump.length) ++ " " ++ to_text(dive.length))
+      print(first_Text("done", "unused"))
+    }
+
+Run that with `tmp/stamp run tmp/first.gen`. It prints the same as the source would:
+
+    7 80
+    done
+
+## What's proved, and what's only tested
+In short, if the type checker is right, then each copy that main needs is made once, and no other is
+made. That's proved. Every compilation also checks that no two copies that differ were merged, and
+that check is proved. It's only tested that the compiled program does what its source says.
+
+**These things are proved** of every program that's accepted (`keeps_the_rules` in
+src/compiler.stet):
+- Main is made, and is never merged away.
+- Each copy is of the right definition, or for an open function, the right case.
+- Wherever a copy uses a type or a function, it gets the copy for the right type arguments, or the
+  one that this was merged into. So do a function type's parameters and result, in order.
+- Nothing is made unless a chain of uses leads to it from main, and no combination is made twice.
+- The program is within `--max-names` and `--max-copies`.
+- A record's size is the sum of its fields' sizes, and is at most 2^20 words. After merging, that
+  rests on the merge check below. A function value takes one word.
+- Each use of `type_name` gets the copy for its own type, since none of those is merged away. That
+  rests on the merge check too. The text that a copy gives is only tested.
+- That program, unchanged, is what the command hands on to be written, run or reported on.
+- No two definitions are given the same name for the output (src/naming.stet).
+
+These proofs cover making, measuring and merging the copies. They take on trust what the type
+checker found: each definition's code, the types and functions that it uses, and each open
+function's cases. They don't cover parsing, type checking, the output's text, the bytecode, the
+runtime or the report, so it isn't proved that the compiled program does what its source says. Nor
+is it proved that a valid program is accepted, that all identical copies are merged, or that
+compiling ends.
+
+Three smaller things are proved too:
+- Putting type arguments into a type never gives the type checker one of over 1,000 names.
+- `build` only saves to a file after finding that it isn't the source.
+- A variable that's found to hide a function in the output gets a new name, which no other variable
+  in its definition has. Finding which names could hide a function, and writing the new names, are
+  only tested.
+
+**The merge check** is proved, and runs on every compilation. It lets a copy be replaced only by one
+that has the same code and size, and that uses the same types and functions after merging. It's
+proved that two such copies never differ, however far their calls and fields are followed. If the
+check failed, the compiler would stop and write nothing.
+
+**These things are only tested,** on generated programs. Those have recursive functions and records,
+growing types, and open functions whose case is chosen by an argument, by the result or by a written
+type. They also pass, return and store functions, capture variables that change later, hide
+functions, and call and name `type_name`.
+- The compiled program prints what a separate interpreter of the generic source prints, both under
+  `run` and when it's built.
+- The output is a valid program with no type parameter.
+- Compiling the output again merges nothing more. The exception is code that differed only in having
+  `type_name[Int]()` in place of `"Int"`, since the output has the text for both.
+- The functions, records, Options and function types that are made are just those that a separate
+  model finds in the source. Inferred types give the same output as written ones.
+- A program that's within the limits is accepted. One whose types are too large is refused, and its
+  chain is a true one from main to such a type. Only that last type may be shortened.
+- `type_name` gives the whole name, as a type error spells it, for types of up to 998 names.
+- A case with a type's name in its brackets is refused, and any other runs for all type arguments.
+- `print`, `to_text` and each operator that takes one type accept and refuse the same operands as a
+  function with those parameter types.
+- `run` makes no more code than `build` writes.
+- The report has the right rows, in the right order, and the right totals. Its sizes are also
+  compared with ones that are counted without the parser.
+
+**The rest is only tested on fixed examples.** That covers the parser (which the interpreter and the
+model share), the other refusals and their chains, run-time faults, the spelling of the output's
+names, a program's own `type_name`, the command's files and exit codes, how soon a printed line is
+shown, and the time that large sources take.
+
+To check all of this, run `stet prove --thorough` and `stet test --thorough --scripts`.
+
+## Commands
+| Command | What it does |
+|-|-|
+| `stamp build FILE` | It prints the program without generics. |
+| `stamp build FILE -o OUT` | It saves that program in OUT, and prints the report. |
+| `stamp report FILE` | It prints just the report. |
+| `stamp run FILE` | It compiles the program, and runs it. |
+
+There are more programs to try in examples/. sorting.gen sorts lists of several types, orders.gen
+sorts one list in two orders, and units.gen has records that merge. endless.gen is refused, with the
+chain of types that grows.
 
 The exit code is 1 if the program is refused, 2 for a wrong option, a file that can't be used or
 output that can't be written, and 3 if the program stops with a fault. What a running program prints
 reaches a pipe or a file within about a second, even if the program then hangs. If that output can't
 be written, the program stops.
 
-## Merging
-Two records are merged if they have the same layout, which means the same kinds of value in the same
-order and nesting. `Int` and `Bool` differ, though each takes one word. Two functions are merged if
-they have the same code, use the same layouts, and call or name functions that are merged too. Names
-don't matter, so copies of different definitions can merge, and so can plain and recursive ones. In
-the output, a comment above each survivor lists what it stands for. From examples/units.gen:
-
-    // best[Meters]
-    // also best[Seconds]
-    fn best_Meters(pair: Pair_Meters_Meters) -> Meters {
-
-Function types stay built in, as Option does. Two have the same layout if their parameters, in
-order, and their results do. So copies of `map` with the same layouts merge, whatever is passed to
-them. An anonymous function is part of the code around it, and is copied and merged only with that.
-The output adds a number to a variable's name if it could hide a function that the same definition
-calls or names.
-
-## The report
-    Definition  Line  Size  Copies  Merged  Kept  Growth
-    best[T]       13    15       3       1     2     +15
-    Pair[A, B]     6     3       3       2     1       0
-
-    Size: 92 as written, 128 with every copy, 94 after merging.
-
-A definition's size is 1, plus 1 for each field, parameter and expression. Its growth is
-(kept − 1) × size, and the largest comes first. What main doesn't need is left out of every figure.
-A missing `else` counts nothing, and nor does an empty `else {}`, which the output leaves out.
-
-Naming a function counts as one expression. Calling a value counts one, plus the expression that's
-called and the arguments. An anonymous function has no row. It adds 1, plus its parameters and body,
-to the definition around it. A built-in function has no row either, and its own code isn't counted.
-
-## Limits
-`--max-names` (100) limits the names in one combination: `swap[Int, Box[Text]]` has four.
-`--max-copies` (100,000) limits the number of copies. A program that passes either is refused, with
-the chain of needs that led there from main.
-
-A function type counts as one name, plus those in its parameters and result, so `fn(Int)` has three
-with its Unit. Each one that's needed counts as a copy, and needs its parameters and result.
-
-The copies' total size isn't limited, and nor are a running program's texts, Options and captured
-values. Any of those can use up the computer's memory.
-
 ## The language
+A program is a list of records and functions, and starts at `main`.
+
     record Pair[A, B] { first: A, second: B }
 
     // An open function has one type parameter, and a case for each type that it's used with.
@@ -148,62 +238,54 @@ values. Any of those can use up the computer's memory.
 - The output has the text in place of each call. If it's used as a value, the output has a function
   such as `type_name_Int` that returns the text.
 
-## What's proved, and what's tested
-**Proved,** of every program that's accepted (`keeps_the_rules` in src/compiler.stet):
-- Main is made, and is never merged away.
-- Each copy is of the right definition, or for an open function, the right case.
-- Wherever a copy uses a type or a function, it gets the copy for the right type arguments, or the
-  one that this was merged into. So do a function type's parameters and result, in order.
-- Nothing is made unless a chain of uses leads to it from main, and no combination is made twice.
-- It's within `--max-names` and `--max-copies`.
-- A record's size is the sum of its fields' sizes, and is at most 2^20 words. After merging, that
-  rests on the merge check below. A function value takes one word.
-- Each use of `type_name` gets the copy for its own type, since none of those is merged away. That
-  rests on the merge check too. The text that a copy gives is only tested.
-- That program, unchanged, is what the command hands on to be written, run or reported on.
-- No two definitions are given the same name for the output (src/naming.stet).
+## Merging
+Two records are merged if they have the same layout, which means the same kinds of value in the same
+order and nesting. `Int` and `Bool` differ, though each takes one word. Two functions are merged if
+they have the same code, use the same layouts, and call or name functions that are merged too. Names
+don't matter, so copies of different definitions can merge, and so can plain and recursive ones. In
+the output, a comment above each survivor lists what it stands for. From examples/units.gen:
 
-These proofs cover making, measuring and merging the copies. They take on trust what the type
-checker found: each definition's code, the types and functions that it uses, and each open
-function's cases. They don't cover parsing, type checking, the output's text, the bytecode, the
-runtime or the report, so it isn't proved that the compiled program does what its source says. Nor
-is it proved that a valid program is accepted, that all identical copies are merged, or that
-compiling ends.
+    // best[Meters]
+    // also best[Seconds]
+    fn best_Meters(pair: Pair_Meters_Meters) -> Meters {
 
-Three smaller things are proved too:
-- Putting type arguments into a type never gives the type checker one of over 1,000 names.
-- `build` only saves to a file after finding that it isn't the source.
-- A variable that's found to hide a function in the output gets a new name, which no other variable
-  in its definition has. Finding which names could hide a function, and writing the new names, are
-  only tested.
+Function types stay built in, as Option does. Two have the same layout if their parameters, in
+order, and their results do. So copies of `map` with the same layouts merge, whatever is passed to
+them. An anonymous function is part of the code around it, and is copied and merged only with that.
+The output adds a number to a variable's name if it could hide a function that the same definition
+calls or names.
 
-**The merge check** is proved, and runs on every compilation. It lets a copy be replaced only by one
-that has the same code and size, and that uses the same types and functions after merging. It's
-proved that two such copies never differ, however far their calls and fields are followed. If the
-check failed, the compiler would stop and write nothing.
+## The report
+The report has a row for each generic definition that main needs. This one is for
+examples/units.gen:
 
-**Only tested,** on generated programs. Those have recursive functions and records, growing types,
-and open functions whose case is chosen by an argument, by the result or by a written type. They
-also pass, return and store functions, capture variables that change later, hide functions, and call
-and name `type_name`.
-- The compiled program prints what a separate interpreter of the generic source prints, both under
-  `run` and when it's built.
-- The output is a valid program with no type parameter.
-- Compiling the output again merges nothing more. The exception is code that differed only in having
-  `type_name[Int]()` in place of `"Int"`, since the output has the text for both.
-- The functions, records, Options and function types that are made are just those that a separate
-  model finds in the source. Inferred types give the same output as written ones.
-- A program that's within the limits is accepted. One whose types are too large is refused, and its
-  chain is a true one from main to such a type. Only that last type may be shortened.
-- `type_name` gives the whole name, as a type error spells it, for types of up to 998 names.
-- A case with a type's name in its brackets is refused, and any other runs for all type arguments.
-- `print`, `to_text` and each operator that takes one type accept and refuse the same operands as a
-  function with those parameter types.
-- `run` makes no more code than `build` writes.
-- The report's rows, their order and its three totals. Sizes are also compared with ones that are
-  counted without the parser.
+    Definition  Line  Size  Copies  Merged  Kept  Growth
+    best[T]       13    15       3       1     2     +15
+    Pair[A, B]     6     3       3       2     1       0
 
-**Only tested on fixed examples:** the parser (which the interpreter and the model share), the other
-refusals and their chains, run-time faults, the spelling of the output's names, a program's own
-`type_name`, the command's files and exit codes, how soon a printed line is shown, and the time that
-large sources take.
+    Size: 92 as written, 128 with every copy, 94 after merging.
+
+A definition's size is 1, plus 1 for each field, parameter and expression. Its growth is
+(kept − 1) × size, and the largest comes first. What main doesn't need is left out of every figure.
+A missing `else` counts nothing, and nor does an empty `else {}`, which the output leaves out.
+
+Naming a function counts as one expression. Calling a value counts one, plus the expression that's
+called and the arguments. An anonymous function has no row. It adds 1, plus its parameters and body,
+to the definition around it. A built-in function has no row either, and its own code isn't counted.
+
+## Limits
+`--max-names` (100) limits the names in one combination: `swap[Int, Box[Text]]` has four.
+`--max-copies` (100,000) limits the number of copies. A program that passes either is refused, with
+the chain of needs that led there from main.
+
+A function type counts as one name, plus those in its parameters and result, so `fn(Int)` has three
+with its Unit. Each one that's needed counts as a copy, and needs its parameters and result.
+
+The copies' total size isn't limited, and nor are a running program's texts, Options and captured
+values. Any of those can use up the computer's memory.
+
+## Two things that are slow
+- Joining copies both texts, so building a long text a piece at a time is slow. 100,000 joins of ten
+  bytes take about 2 seconds, and 200,000 take about 15.
+- Reading a field takes time in step with the whole record's size. A million reads take about 0.1
+  seconds from a record of 16 words, and about 7 from one of 4,096.

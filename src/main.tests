@@ -4,6 +4,8 @@ import server/scenarios { CommandResult, read_file, run_command }
 
 const units: Str = embed "../examples/units.gen"
 const endless: Str = embed "../examples/endless.gen"
+const first: Str = embed "../examples/first.gen"
+const readme: Str = embed "../README.md"
 
 // Plays a scene on a machine that has the command, and this source in the file in.gen.
 pub fn with_source(source: Str, scene: fn()) {
@@ -139,5 +141,19 @@ test "the report is printed by itself, or beside a build to a file" with scenari
 
     expect run_command("report in.gen") == printed
     expect run_command("build in.gen -o out.gen") == printed
+  })
+}
+
+fn expect_in_readme(block: Str) {
+  indented = block.lines().map(line => if line.is_empty() { "\n" } else { "    {line}\n" })
+  expect readme.contains("\n\n{indented.join("")}\n")
+}
+
+test "the example in README.md runs as shown" with scenarios {
+  with_source(first, () => {
+    expect_in_readme(first)
+    expect_in_readme(run_command("build in.gen -o out.gen").stdout)
+    expect_in_readme(read_file("out.gen") else panic("it was just built"))
+    expect_in_readme(run_command("run out.gen").stdout)
   })
 }
